@@ -1,0 +1,42 @@
+// A run's records in the order that they were trained, and the samples seen after each.
+
+import ./problem { BadHistory }
+import ./segment { Count, Record, samples_in }
+
+pub type History {
+  pub readonly records: List<Record>,
+  pub readonly totals: List<Count>,  // the samples seen by the end of each record
+}
+  claim @totals.size == @records.size
+  claim every at, total in @totals { total == samples_in(@records[..at + 1]) }
+  claim every at in 1..@totals.size { @totals[at - 1] <= @totals[at] }
+
+// Puts the records in order and adds them up. They may be given in any order.
+pub fn History.new(records: [Record]) -> History fails BadHistory {
+  claim if succeeds { is_permutation(result.records, records) }
+  claim if succeeds { result.samples_seen() == samples_in(records) }
+
+  ordered = in_training_order(records)
+  var totals = List<Count>(), total: Count = 0
+  for at, record in ordered {
+    invariant total == samples_in(ordered[..at])
+
+    too_many = BadHistory { problems: [:too_many_samples(record.name)] }
+    samples = record.segment.samples() else fail too_many
+    total = total.checked_add(samples) else fail too_many
+    totals.push(total)
+  }
+
+  History { records: ordered, totals }
+}
+
+pub fn History.samples_seen(self) -> Count {
+  claim result == samples_in(@records)
+
+  if @totals.last() is some(total) { total } else { 0 }
+}
+
+// A segment with no steps goes before one that starts at the same step.
+fn in_training_order(records: [Record]) -> List<Record> {
+  records.sorted_by(record => (record.segment.first_step, record.segment.steps))
+}
