@@ -1,12 +1,13 @@
 // A run's records in the order that they were trained, and the samples seen after each.
 
-import ./problem { BadHistory }
-import ./segment { Count, Record, samples_in }
+import ./problem { BadHistory, follow_on, step_problems }
+import ./segment { Count, Record, samples_in, steps_in }
 
 pub type History {
   pub readonly records: List<Record>,
   pub readonly totals: List<Count>,  // the samples seen by the end of each record
 }
+  claim follow_on(@records)
   claim @totals.size == @records.size
   claim every at, total in @totals { total == samples_in(@records[..at + 1]) }
   claim every at in 1..@totals.size { @totals[at - 1] <= @totals[at] }
@@ -17,6 +18,9 @@ pub fn History.new(records: [Record]) -> History fails BadHistory {
   claim if succeeds { result.samples_seen() == samples_in(records) }
 
   ordered = in_training_order(records)
+  problems = step_problems(ordered)
+  if not problems.is_empty() { fail BadHistory { problems } }
+
   var totals = List<Count>(), total: Count = 0
   for at, record in ordered {
     invariant total == samples_in(ordered[..at])
@@ -34,6 +38,23 @@ pub fn History.samples_seen(self) -> Count {
   claim result == samples_in(@records)
 
   if @totals.last() is some(total) { total } else { 0 }
+}
+
+// Returns the number of optimizer steps so far, which is the first_step of the next segment.
+pub fn History.steps_done(self) -> Count {
+  claim result == steps_in(@records)
+
+  proof last_step_counts_all(@records)
+  if @records.last() is some(last) { last.segment.end_step() } else { 0 }
+}
+
+proof fn last_step_counts_all(records: [Record]) {
+  require follow_on(records)
+  claim if records.last() is some(last) {
+    last.segment.first_step + last.segment.steps == steps_in(records)
+  }
+
+  if records.size > 0 { last_step_counts_all(records[..records.size - 1]) }
 }
 
 // A segment with no steps goes before one that starts at the same step.

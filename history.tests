@@ -10,6 +10,7 @@ test "each segment counts at its own batch size" {
   history = History([Record { name: "a", segment: first }, Record { name: "b", segment: second }])
   expect history.totals == [6400, 11_650]
   expect history.samples_seen() == 11_650
+  expect history.steps_done() == 150
 }
 
 test "a run with no records has seen nothing" { expect History([]).samples_seen() == 0 }
@@ -26,6 +27,55 @@ test "a total is exact up to the largest Int, and refused past it" {
   expect History([record("a", 0, 0, Int.max_value())]).samples_seen() == 0
   expect problems([most, record("b", 1, 1)]) == [:too_many_samples("b")]
   expect problems([record("a", 0, 2, Int.max_value())]) == [:too_many_samples("a")]
+}
+
+test "missing steps are a gap, even at the start" {
+  expect problems([record("a", 5, 5), record("b", 11, 5)]) == [:gap(0, 5), :gap(10, 11)]
+}
+
+test "a copy of a record is an overlap" {
+  expect problems([record("a", 0, 5), record("b", 0, 5)]) == [:overlap("a", "b")]
+}
+
+test "records inside a long one overlap it, and leave no gap between them" {
+  records = [record("long", 0, 100), record("a", 10, 5), record("b", 50, 5), record("c", 100, 5)]
+  expect problems(records) == [:overlap("long", "a"), :overlap("long", "b")]
+}
+
+test "a failure's text has every problem" {
+  failure = BadHistory { problems: problems([record("a", 5, 5), record("b", 9, 5)]) }
+  expect "{failure}" == "no record covers steps 0 to 4; b starts before a ends"
+}
+
+type Few = Int where 0 <= it <= 6
+
+test "the gaps and overlaps are those that comparing every step and pair finds" (
+  spans: List<(Few, Few)>,
+) {
+  records = List.filled_by(spans.size, at => record("r{at}", spans[at].0, spans[at].1))
+  var in_gaps = List<Int>(), overlapping = Set<Text>()
+  for found in problems(records) {
+    if found is :gap(first_step, end_step) {
+      for step in first_step..end_step { in_gaps.push(step) }
+    }
+
+    if found is :overlap(earlier, later) { overlapping.extend([earlier, later]) }
+  }
+
+  var uncovered = List<Int>()
+  for step in 0..(spans.map(span => span.0).max() else 0) {
+    if not spans.any(((first, steps)) => first <= step < first + steps) { uncovered.push(step) }
+  }
+
+  expect in_gaps == uncovered
+  for at, a in spans {
+    var overlaps = false
+    for other, b in spans {
+      if other != at and a.0 < b.0 + b.1 and b.0 < a.0 + a.1 { overlaps = true }
+    }
+
+    expect overlapping.has("r{at}") == overlaps
+  }
 }
 
 fn problems(records: [Record]) -> List<problem.Problem> {

@@ -9,10 +9,13 @@ pub data Segment {
   micro_batch: Positive,
   accumulation: Positive,
   workers: Positive,
-}
+} where steps <= Int.max_value() - first_step, "ends past the largest step"
 
 // A segment, and the name that problems call it by.
 pub data Record { name: Text, segment: Segment }
+
+// Returns the first step that isn't part of the segment.
+pub fn Segment.end_step(self) -> Count { @first_step + @steps }
 
 // Returns how many samples the segment trained on, or none if that doesn't fit in an Int.
 pub fn Segment.samples(self) -> Count? {
@@ -33,3 +36,5 @@ pub spec fn Segment.exact_samples(self) -> Int {
 pub spec fn samples_in(records: [Record]) -> Int {
   records.sum(record => record.segment.exact_samples())
 }
+
+pub spec fn steps_in(records: [Record]) -> Int { records.sum(record => record.segment.steps) }
