@@ -1,33 +1,32 @@
 // A run's records in the order that they were trained, and the samples seen after each.
 
-import ./problem { BadHistory, follow_on, step_problems }
+import ./problem { BadHistory, add_up, follow_on, step_problems, total_problems }
 import ./segment { Count, Record, samples_in, steps_in }
 
 pub type History {
   pub readonly records: List<Record>,
   pub readonly totals: List<Count>,  // the samples seen by the end of each record
 }
-  claim follow_on(@records)
+  claim follow_on(@records) and add_up(@records)
   claim @totals.size == @records.size
   claim every at, total in @totals { total == samples_in(@records[..at + 1]) }
   claim every at in 1..@totals.size { @totals[at - 1] <= @totals[at] }
 
 // Puts the records in order and adds them up. They may be given in any order.
 pub fn History.new(records: [Record]) -> History fails BadHistory {
+  claim succeeds == (follow_on(in_training_order(records)) and add_up(in_training_order(records)))
   claim if succeeds { is_permutation(result.records, records) }
   claim if succeeds { result.samples_seen() == samples_in(records) }
 
   ordered = in_training_order(records)
-  problems = step_problems(ordered)
+  problems = step_problems(ordered) + total_problems(ordered)
   if not problems.is_empty() { fail BadHistory { problems } }
 
   var totals = List<Count>(), total: Count = 0
   for at, record in ordered {
     invariant total == samples_in(ordered[..at])
 
-    too_many = BadHistory { problems: [:too_many_samples(record.name)] }
-    samples = record.segment.samples() else fail too_many
-    total = total.checked_add(samples) else fail too_many
+    total = record.segment.total_after(total) else never
     totals.push(total)
   }
 

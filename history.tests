@@ -47,6 +47,31 @@ test "a failure's text has every problem" {
   expect "{failure}" == "no record covers steps 0 to 4; b starts before a ends"
 }
 
+fn stating(take stated: Record, samples_seen: Count) -> Record {
+  Record { ..stated, segment: Segment { ..stated.segment, samples_seen } }
+}
+
+test "stated totals that agree are accepted, and records can leave them out" {
+  records = [stating(record("a", 0, 5, 2), 10), record("b", 5, 5), stating(record("c", 10, 1), 16)]
+  expect History(records).totals == [10, 15, 16]
+}
+
+test "a stated total that goes down is listed" {
+  records = [stating(record("a", 0, 5, 2), 10), stating(record("b", 5, 5), 5)]
+  expect problems(records) == [:wrong_total("b", 5, 15)]
+  expect "{problems(records)[0]}" == "b says 5 samples were seen, but its steps make it 15"
+}
+
+test "one wrong batch size isn't blamed on the records after it" {
+  records = [stating(record("a", 0, 5, 4), 10), stating(record("b", 5, 5), 15)]
+  expect problems(records) == [:wrong_total("a", 10, 20)]
+}
+
+test "totals aren't compared across a gap, but are after it" {
+  records = [record("a", 0, 5), stating(record("b", 8, 2), 70), stating(record("c", 10, 1), 99)]
+  expect problems(records) == [:gap(5, 8), :wrong_total("c", 99, 71)]
+}
+
 type Few = Int where 0 <= it <= 6
 
 test "the gaps and overlaps are those that comparing every step and pair finds" (

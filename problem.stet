@@ -1,12 +1,14 @@
 // The reasons why a run's records don't add up to one position.
 
-import ./segment { Count, Record }
+import ./segment { Count, Record, samples_in }
 
 pub type Problem =
   // No record covers the steps from first_step up to, but not including, end_step.
   | gap(first_step: Count, end_step: Count)
   // The later record starts before the earlier one ends.
   | overlap(earlier: Text, later: Text)
+  // The record's samples_seen isn't the total before it plus its own samples.
+  | wrong_total(record: Text, recorded: Count, expected: Count)
   // With this record, the total no longer fits in an Int.
   | too_many_samples(record: Text)
 
@@ -15,6 +17,8 @@ pub Problem is Shown {
     match self {
       :gap(first_step, end_step) => "no record covers steps {first_step} to {end_step - 1}"
       :overlap(earlier, later) => "{later} starts before {earlier} ends"
+      :wrong_total(record, recorded, expected) =>
+        "{record} says {recorded} samples were seen, but its steps make it {expected}"
       :too_many_samples(record) => "{record} takes the total past {Int.max_value()} samples"
     }
   }
@@ -46,6 +50,47 @@ pub fn step_problems(records: [Record]) -> List<Problem> {
   }
 
   problems
+}
+
+// Lists the totals that are wrong or too large, in records that are in training order.
+pub fn total_problems(records: [Record]) -> List<Problem> {
+  claim if follow_on(records) { result.is_empty() == add_up(records) }
+
+  // The total is unknown after a gap or an overlap, until a record states it again.
+  var problems = List<Problem>(), total: Count? = 0
+  for at, record in records {
+    invariant if follow_on(records) { problems.is_empty() == add_up(records[..at]) }
+    invariant if follow_on(records) and problems.is_empty() {
+      total is some(known) and known == samples_in(records[..at])
+    }
+
+    previous_end = if at == 0 { 0 } else { records[at - 1].segment.end_step() }
+    if record.segment.first_step != previous_end { total = none }
+
+    if total is some(before) {
+      total = record.segment.total_after(before)
+      if total is none { problems.push(:too_many_samples(record.name)) }
+    }
+
+    if record.segment.samples_seen is some(recorded) {
+      if total is some(expected) and recorded != expected {
+        problems.push(:wrong_total(record.name, recorded, expected))
+      }
+
+      // Going on from the stated total keeps one mistake from being blamed on every later record.
+      total = recorded
+    }
+  }
+
+  problems
+}
+
+// Each running total fits in an Int, and is what its record says, if it says.
+pub spec fn add_up(records: [Record]) -> Bool {
+  every at, record in records {
+    samples_in(records[..at + 1]) <= Int.max_value()
+      and if record.segment.samples_seen is some(stated) { stated == samples_in(records[..at + 1]) }
+  }
 }
 
 // The first record starts at step 0, and each of the others starts where the one before it ends.

@@ -9,6 +9,7 @@ pub data Segment {
   micro_batch: Positive,
   accumulation: Positive,
   workers: Positive,
+  samples_seen: Count? = none,  // the trainer's own total for the run, at the end of this segment
 } where steps <= Int.max_value() - first_step, "ends past the largest step"
 
 // A segment, and the name that problems call it by.
@@ -17,14 +18,14 @@ pub data Record { name: Text, segment: Segment }
 // Returns the first step that isn't part of the segment.
 pub fn Segment.end_step(self) -> Count { @first_step + @steps }
 
-// Returns how many samples the segment trained on, or none if that doesn't fit in an Int.
-pub fn Segment.samples(self) -> Count? {
-  claim (result is none) == (@exact_samples() > Int.max_value())
-  claim if result is some(samples) { samples == @exact_samples() }
+// Adds the segment's samples to the total before it. Returns none if that doesn't fit in an Int.
+pub fn Segment.total_after(self, before: Count) -> Count? {
+  claim (result is none) == (before + @exact_samples() > Int.max_value())
+  claim if result is some(total) { total == before + @exact_samples() }
 
   micro_batches = try @steps.checked_mul(@accumulation)
   samples_per_worker = try micro_batches.checked_mul(@micro_batch)
-  samples_per_worker.checked_mul(@workers)
+  before.checked_add(try samples_per_worker.checked_mul(@workers))
 }
 
 pub spec fn Segment.exact_samples(self) -> Int {
