@@ -5,6 +5,7 @@ pub module
 
 import ./history
 import ./problem
+import ./schedule
 import ./segment
 
 pub type Count = segment.Count
@@ -14,3 +15,7 @@ pub type Record = segment.Record
 pub type History = history.History
 pub type Problem = problem.Problem
 pub type BadHistory = problem.BadHistory
+pub type Fraction = schedule.Fraction
+pub type Decay = schedule.Decay
+pub type Phase = schedule.Phase
+pub type Schedule = schedule.Schedule

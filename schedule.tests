@@ -1,0 +1,52 @@
+const linear = Schedule { warmup_samples: 100, total_samples: 500, decay: :linear }
+
+fn is_near(a: F64, b: F64) -> Bool { (a - b).abs() <= 1e-15 }
+
+test "the phases change exactly at the schedule's bounds" {
+  expect [0, 99].all(seen => linear.phase_at(seen) == :warmup)
+  expect [100, 499].all(seen => linear.phase_at(seen) == :decay)
+  expect [500, Int.max_value()].all(seen => linear.phase_at(seen) == :finished)
+}
+
+test "a linear schedule rises to one and falls to zero" {
+  multipliers = [0, 25, 100, 200, 300, 500, 900].map(seen => linear.multiplier_at(seen))
+  expect multipliers == [0.0, 0.25, 1.0, 0.75, 0.5, 0.0, 0.0]
+}
+
+test "a cosine schedule falls to its final multiplier" {
+  cosine = Schedule { ..linear, decay: :cosine, final_multiplier: 0.1 }
+  expect cosine.multiplier_at(50) == 0.5
+  expect cosine.multiplier_at(100) == 1.0
+  expect is_near(cosine.multiplier_at(200), 0.1 + 0.9 * (2.0 + 2.0.sqrt()) / 4.0)
+  expect is_near(cosine.multiplier_at(300), 0.55)
+  expect cosine.multiplier_at(500) == 0.1
+}
+
+test "the warmup, the decay or both can be empty" {
+  expect Schedule { ..linear, warmup_samples: 0 }.multiplier_at(0) == 1.0
+  expect Schedule { ..linear, total_samples: 100, final_multiplier: 1.0 }.multiplier_at(100) == 1.0
+  expect Schedule { warmup_samples: 0, total_samples: 0, decay: :cosine }.multiplier_at(0) == 0.0
+}
+
+test "the longest decay stays in range where its counts round to the same float" {
+  longest = Schedule { warmup_samples: 0, total_samples: Int.max_value(), decay: each(Decay.all) }
+  expect longest.multiplier_at(1) == 1.0
+  expect 0.0 <= longest.multiplier_at(Int.max_value() - 1) < 1e-18
+}
+
+test "rounding doesn't take the end of a decay below its final multiplier" {
+  total_samples = 1_210_739_580_982_312_321
+  plan = Schedule { warmup_samples: 0, total_samples, decay: :linear, final_multiplier: 1e-9 }
+  expect plan.multiplier_at(total_samples - 1) >= 1e-9
+}
+
+test "the multiplier rises during the warmup, and never after it" (
+  plan: Schedule,
+  a: Count,
+  b: Count,
+) {
+  earlier = plan.multiplier_at(min(a, b))
+  later = plan.multiplier_at(max(a, b))
+  if max(a, b) < plan.warmup_samples { expect earlier <= later }
+  if min(a, b) >= plan.warmup_samples { expect later <= earlier }
+}
