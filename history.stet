@@ -1,7 +1,9 @@
 // A run's records in the order that they were trained, and the samples seen after each.
 
+import ./position { Position, position_at }
 import ./problem { BadHistory, add_up, follow_on, step_problems, total_problems }
-import ./segment { Count, Record, samples_in, steps_in }
+import ./schedule { Schedule }
+import ./segment { Count, Positive, Record, samples_in, steps_in }
 
 pub type History {
   pub readonly records: List<Record>,
@@ -39,6 +41,16 @@ pub fn History.samples_seen(self) -> Count {
   if @totals.last() is some(total) { total } else { 0 }
 }
 
+// Returns where to resume.
+pub fn History.position(self, schedule: Schedule, dataset_size: Positive) -> Position {
+  claim result.samples_seen == samples_in(@records)
+  claim identical(result.multiplier, schedule.multiplier_at(result.samples_seen))
+  claim result.offset < dataset_size
+  claim result.epoch * dataset_size + result.offset == samples_in(@records)
+
+  position_at(@samples_seen(), schedule, dataset_size)
+}
+
 // Returns the number of optimizer steps so far, which is the first_step of the next segment.
 pub fn History.steps_done(self) -> Count {
   claim result == steps_in(@records)
@@ -58,5 +70,9 @@ proof fn last_step_counts_all(records: [Record]) {
 
 // A segment with no steps goes before one that starts at the same step.
 fn in_training_order(records: [Record]) -> List<Record> {
+  claim every at in 1..result.size {
+    result[at - 1].segment.first_step <= result[at].segment.first_step
+  }
+
   records.sorted_by(record => (record.segment.first_step, record.segment.steps))
 }

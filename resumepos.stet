@@ -4,6 +4,7 @@
 pub module
 
 import ./history
+import ./position
 import ./problem
 import ./schedule
 import ./segment
@@ -19,3 +20,4 @@ pub type Fraction = schedule.Fraction
 pub type Decay = schedule.Decay
 pub type Phase = schedule.Phase
 pub type Schedule = schedule.Schedule
+pub type Position = position.Position
