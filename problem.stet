@@ -3,6 +3,8 @@
 import ./segment { Count, Record, samples_in }
 
 pub type Problem =
+  // The file doesn't hold a valid segment.
+  | malformed(record: Text, reason: Text)
   // No record covers the steps from first_step up to, but not including, end_step.
   | gap(first_step: Count, end_step: Count)
   // The later record starts before the earlier one ends.
@@ -15,6 +17,7 @@ pub type Problem =
 pub Problem is Shown {
   fn text(self) -> Text {
     match self {
+      :malformed(record, reason) => "{record} isn't a valid record: {reason}"
       :gap(first_step, end_step) => "no record covers steps {first_step} to {end_step - 1}"
       :overlap(earlier, later) => "{later} starts before {earlier} ends"
       :wrong_total(record, recorded, expected) =>

@@ -3,6 +3,10 @@
 
 pub module
 
+import grants
+import io
+
+import ./checkpoints
 import ./history
 import ./position
 import ./problem
@@ -21,3 +25,13 @@ pub type Decay = schedule.Decay
 pub type Phase = schedule.Phase
 pub type Schedule = schedule.Schedule
 pub type Position = position.Position
+
+// A file in the folder is a record if its name ends with this. It holds one Segment, as JSON.
+pub const record_suffix: Str = checkpoints.record_suffix
+
+// Reads the records that are directly in the folder, and checks them against each other. If they
+// don't add up to one history, this fails with a list of the problems.
+pub fn read_history(folder: grants.Readable) -> History fails BadHistory | io.Error
+    uses files.read {
+  checkpoints.read_history(folder)
+}

@@ -1,5 +1,7 @@
 // What one checkpoint record says: a stretch of steps that all had the same batch size.
 
+import json { Json }
+
 pub type Count = Int where it >= 0
 pub type Positive = Int where it >= 1
 
@@ -11,6 +13,8 @@ pub data Segment {
   workers: Positive,
   samples_seen: Count? = none,  // the trainer's own total for the run, at the end of this segment
 } where steps <= Int.max_value() - first_step, "ends past the largest step"
+
+pub Segment is Json
 
 // A segment, and the name that problems call it by.
 pub data Record { name: Text, segment: Segment }

@@ -1,0 +1,83 @@
+import system { FakeDisk }
+
+with Fs, Disk, FileInfo, FileControl = FakeDisk.new()
+
+const first = `{"first_step":0,"steps":10,"micro_batch":8,"accumulation":2,"workers":4}`
+const second = `{"first_step":10,"steps":5,"micro_batch":4,"accumulation":1,"workers":2}`
+
+fn put(name: Str, contents: Str) { Fs.files["run/{name}"] = copy contents.bytes }
+
+fn read_run() -> History { read_history(grants.readable("run")) }
+
+fn problems() -> List<Problem> {
+  _ = read_run() catch BadHistory(e) { return e.problems }
+  []
+}
+
+test "only the folder's own records are read, and nothing is changed" {
+  put("9.checkpoint.json", first)
+  put("15.checkpoint.json", second)
+  put("config.json", "not a record")
+  put("old/9.checkpoint.json", first)
+  expect read_run().totals == [640, 680]
+  expect Fs.read.calls.size == 2 and Fs.changes_tried == 0
+}
+
+test "a trainer's own fields are skipped, and its total is checked" {
+  put("a.checkpoint.json", first.replace("}", `,"loss":2.5,"samples_seen":600}`))
+  expect problems() == [:wrong_total("a.checkpoint.json", 600, 640)]
+}
+
+test "a folder with no records is a new run" {
+  put("config.json", "")
+  expect read_run().samples_seen() == 0
+}
+
+test "a missing folder isn't a new run" {
+  expect read_run() fails io.Error { reason: :missing, .. }
+}
+
+test "a malformed record is listed, and not the gap that it leaves" {
+  put(
+    "a.checkpoint.json",
+    each(
+      "",
+      "[]",
+      first[..30],
+      first.replace(`,"workers":4`, ""),
+      first.replace(`"workers":4`, `"workers":0`),
+      first.replace(`"workers":4`, `"workers":4,"workers":8`),
+      first.replace(`"steps":10`, `"steps":-1`),
+      first.replace(`"steps":10`, `"steps":1.5`),
+      first.replace(`"steps":10`, `"steps":99999999999999999999`),
+      first.replace(`"first_step":0`, `"first_step":9223372036854775807`),
+    ),
+  )
+  put("b.checkpoint.json", second)
+  expect problems() is [:malformed("a.checkpoint.json", _)]
+}
+
+test "every malformed record is listed, with its reason" {
+  put("a.checkpoint.json", first.replace(`"workers":4`, `"workers":0`))
+  put("b.checkpoint.json", second.replace(`"steps":5,`, ""))
+  expect problems().map(found => "{found}") == [
+    `a.checkpoint.json isn't a valid record: "workers": must be at least 1`,
+    `b.checkpoint.json isn't a valid record: "steps": is needed`,
+  ]
+}
+
+test "a last record that can't be read doesn't shorten the run" {
+  put("a.checkpoint.json", first)
+  put("b.checkpoint.json", second)
+  Fs.denied.push("run/b.checkpoint.json")
+  expect read_run() fails io.Error { path: "b.checkpoint.json", reason: :denied, .. }
+}
+
+test "whatever the disk does, the total is right or there's none" {
+  put("a.checkpoint.json", first)
+  put("b.checkpoint.json", second)
+  simulate(() => {
+    run = read_run() catch io.Error(_) { return }
+    expect run.samples_seen() == 680
+  })
+}
