@@ -1,0 +1,64 @@
+// A made-up checkpoint folder, for testing resume logic. A test that says `with resumepos` gets an
+// in-memory disk, and a FakeRun writes records there as a trainer would.
+
+import json
+import system { FakeDisk }
+
+with Fs, Disk, FileInfo, FileControl = replaceable(FakeDisk.new())
+
+// A trainer that takes one sample a step until it's resized.
+pub type FakeRun {
+  folder: Text,
+  micro_batch: Positive = 1,
+  accumulation: Positive = 1,
+  workers: Positive = 1,
+  segments_trained: Count = 0,
+  pub readonly steps_done: Count = 0,
+  pub readonly samples_seen: Count = 0,  // includes the segments whose records were lost
+}
+
+// Creates the folder, with no records in it.
+pub fn FakeRun.new(folder: Str) -> FakeRun {
+  Fs.folders[folder] = true
+  FakeRun { folder }
+}
+
+// Sets the batch size for the steps that follow.
+pub fn FakeRun.resize(edit self, micro_batch: Positive, accumulation: Positive, workers: Positive) {
+  @micro_batch = micro_batch
+  @accumulation = accumulation
+  @workers = workers
+}
+
+// Trains a segment and saves its record. The first is 1.checkpoint.json, and so on.
+pub fn FakeRun.train(edit self, steps: Count) {
+  trained = @advance(steps)
+  @save("{@segments_trained}{record_suffix}", trained)
+}
+
+// Trains a segment whose record is lost. That leaves a gap, once a later one is saved.
+pub fn FakeRun.train_unrecorded(edit self, steps: Count) { _ = @advance(steps) }
+
+// Saves any record, such as one that overlaps another or has a wrong total.
+pub fn FakeRun.save(self, name: Str, recorded: Segment) { @write(name, json.encode(recorded)) }
+
+// Writes any file, such as a record that was cut short.
+pub fn FakeRun.write(self, name: Str, contents: [u8]) {
+  Fs.files["{@folder}/{name}"] = copy contents
+}
+
+// This counts by itself, and not with the package's code, so that a test can compare the two.
+fn FakeRun.advance(edit self, steps: Count) -> Segment {
+  @segments_trained += 1
+  @steps_done += steps
+  @samples_seen += steps * @micro_batch * @accumulation * @workers
+
+  Segment {
+    first_step: @steps_done - steps,
+    steps,
+    micro_batch: @micro_batch,
+    accumulation: @accumulation,
+    workers: @workers,
+    samples_seen: @samples_seen,
+  }
+}

@@ -1,0 +1,63 @@
+// Tests the package and its fake folder as a user would, through their public names.
+
+import grants
+import resumepos { BadHistory, FakeRun, History, Problem, Schedule, Segment }
+
+with resumepos
+
+fn read_run() -> History { resumepos.read_history(grants.readable("run")) }
+
+fn problems() -> List<Problem> {
+  _ = read_run() catch BadHistory(e) { return e.problems }
+  []
+}
+
+test "a new run starts at the beginning" {
+  _ = FakeRun("run")
+  plan = Schedule { warmup_samples: 10, total_samples: 100, decay: :cosine }
+  place = read_run().position(plan, 7)
+  expect place.phase == :warmup and place.multiplier == 0.0 and place.offset == 0
+}
+
+test "a lost record is a gap" {
+  var run = FakeRun("run")
+  run.train(100)
+  run.train_unrecorded(20)
+  run.resize(micro_batch: 8, accumulation: 2, workers: 4)
+  run.train(50)
+  expect problems() == [:gap(100, 120)]
+}
+
+test "a run that went back to an older checkpoint overlaps itself" {
+  var run = FakeRun("run")
+  run.train(100)
+  run.train(100)
+  again = Segment { first_step: 100, steps: 150, micro_batch: 2, accumulation: 1, workers: 1 }
+  run.save("again.checkpoint.json", again)
+  expect problems() == [:overlap("2.checkpoint.json", "again.checkpoint.json")]
+}
+
+test "a record that was cut short is malformed" {
+  FakeRun("run").write("1.checkpoint.json", `{"first_step":0,`)
+  expect problems() is [:malformed("1.checkpoint.json", _)]
+}
+
+type Factor = Int where 1 <= it <= 4096
+type Action = train(u16) | resize(Factor, Factor, Factor)
+
+test "any run of segments and resizes reads back as it was trained" (actions: List<Action>) {
+  var run = FakeRun("run"), totals = List<Int>()
+  for action in actions {
+    match action {
+      :train(steps) => {
+        run.train(steps)
+        totals.push(run.samples_seen)
+      }
+      :resize(micro_batch, accumulation, workers) => run.resize(micro_batch, accumulation, workers)
+    }
+  }
+
+  history = read_run()
+  expect history.totals.map(total => Int(total)) == totals
+  expect history.steps_done() == run.steps_done
+}
