@@ -1,0 +1,42 @@
+// Reads a long run from a real folder, and checks that a link can't lead the package out of it.
+
+import file_details
+import grants
+import io
+import json
+import resumepos { Segment }
+
+const record_count = 20_000
+
+fn check_long_run(run: Path) {
+  var samples_seen = 0
+  for at in 0..record_count {
+    workers = 1 + at % 64
+    samples_seen += 100 * 8 * 4 * workers
+    segment = Segment { first_step: 100 * at, steps: 100, micro_batch: 8, accumulation: 4, workers }
+    io.save("{run}/{at}.checkpoint.json", json.encode(segment), durable: false)
+  }
+
+  history = resumepos.read_history(grants.readable(run))
+  if history.samples_seen() != samples_seen { panic("the long run's total is wrong") }
+}
+
+fn check_link_out(run: Path, outside: Path) {
+  segment = Segment { first_step: 0, steps: 1, micro_batch: 1, accumulation: 1, workers: 1 }
+  io.save(outside, json.encode(segment))
+  file_details.make_symlink(outside, "{run}/link.checkpoint.json")
+  _ = resumepos.read_history(grants.readable(run)) catch io.Error(e) {
+    if e.path.starts_with("link.checkpoint.json") { return }
+    fail e
+  }
+
+  panic("a record outside the folder was read")
+}
+
+fn main() {
+  io.with_temp_folder(run => check_long_run(run))
+  io.with_temp_folder(top => {
+    io.make_folders("{top}/run")
+    check_link_out("{top}/run", "{top}/outside.json")
+  })
+}
