@@ -19,3 +19,18 @@
 5. My resume offset is always smaller than my dataset.
 6. If my records contradict each other, I get a list of the problems and no position.
 7. The package reads the one folder that I hand it, and changes nothing.
+
+## Other rules
+- A segment can have no steps, and adds nothing. Inside another segment's steps, it's an overlap.
+- If any record is malformed, only the malformed ones are listed, since their steps would look like
+  gaps. A field that's given twice makes a record malformed.
+- Gaps and overlaps are listed first, and then totals, each in step order.
+- Every record that overlaps another is named, but not every pair: each is listed with the earlier
+  record that reaches furthest.
+- Stated totals aren't compared across a gap or an overlap. After a wrong total, checking goes on
+  from the stated one, so that one mistake isn't blamed on every later record.
+- If the newest record is lost, nothing shows it, and the run resumes from the one before.
+- A link that leads out of the folder, or a folder that's named like a record, is an `io.Error`.
+- With a warmup, the multiplier for the very first step is 0.
+- The offset counts samples of the whole dataset, and not of one worker's share. It assumes that the
+  dataset has had the same size throughout the run.
