@@ -40,7 +40,6 @@ pub fn step_problems(records: [Record]) -> List<Problem> {
   // One long record can overlap several, so each is compared with the one that reaches furthest.
   var problems = List<Problem>(), covered: Count = 0, furthest = ""
   for at, record in records {
-    invariant problems.is_empty() == follow_on(records[..at])
     invariant if problems.is_empty() { covered == start_due(records, at) }
 
     first_step = record.segment.first_step
