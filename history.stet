@@ -16,6 +16,7 @@ pub type History {
 
 // Puts the records in order and adds them up. They may be given in any order.
 pub fn History.new(records: [Record]) -> History fails BadHistory {
+  claim never panics
   claim succeeds == (follow_on(in_training_order(records)) and add_up(in_training_order(records)))
   claim if succeeds { is_permutation(result.records, records) }
   claim if succeeds { result.samples_seen() == samples_in(records) }
