@@ -57,6 +57,57 @@ test "a malformed record is listed, and not the gap that it leaves" {
   expect problems() is [:malformed("a.checkpoint.json", _)]
 }
 
+const needed = ["first_step", "steps", "micro_batch", "accumulation", "workers"]
+
+// Returns a record with every needed field but this one, and then the extra text.
+fn record_without(field: Str, extra: Str = "") -> Text {
+  others = needed.filter(name => name != field).map(name => "\"{name}\":1")
+  "\{{others.join(",")}{extra}}"
+}
+
+test "a field that's left out is never guessed at" {
+  field = each(needed)
+  put("a.checkpoint.json", record_without(field))
+  expect problems() == [:malformed("a.checkpoint.json", "\"{field}\": is needed")]
+}
+
+test "a field that's null, out of range, not a whole number or given twice is malformed" {
+  field = each(needed)
+  value = each("null", "-1", "1.5", `"1"`, "9223372036854775808", "1,\"{field}\":1")
+  put("a.checkpoint.json", record_without(field, ",\"{field}\":{value}"))
+  expect problems() is [:malformed("a.checkpoint.json", reason)] and reason.contains(field)
+}
+
+test "no part of the batch size can be zero" {
+  field = each("micro_batch", "accumulation", "workers")
+  put("a.checkpoint.json", record_without(field, ",\"{field}\":0"))
+  expect problems() == [:malformed("a.checkpoint.json", "\"{field}\": must be at least 1")]
+}
+
+test "a stated total that can't be read isn't taken for none" {
+  value = each("-1", "640.5", `"640"`, `640,"samples_seen":640`)
+  put("a.checkpoint.json", first.replace("}", ",\"samples_seen\":{value}}"))
+  expect problems() is [:malformed("a.checkpoint.json", reason)] and reason.contains("samples_seen")
+}
+
+test "fields that have only one meaning are accepted" {
+  fields = each(
+    `"samples_seen":null`,
+    `"samples_seen":640.0`,
+    `"loss":1,"loss":2`,
+    `"optimizer":{"steps":3,"workers":[1,2]}`,
+    `"seed":340282366920938463463374607431768211455`,
+  )
+
+  put("a.checkpoint.json", first.replace("}", ",{fields}}\n"))
+  expect read_run().totals == [640]
+}
+
+test "NaN and Infinity aren't JSON, even in a trainer's own field" {
+  put("a.checkpoint.json", first.replace("}", each(`,"loss":NaN}`, `,"loss":Infinity}`)))
+  expect problems() is [:malformed("a.checkpoint.json", _)]
+}
+
 test "every malformed record is listed, with its reason" {
   put("a.checkpoint.json", first.replace(`"workers":4`, `"workers":0`))
   put("b.checkpoint.json", second.replace(`"steps":5,`, ""))
