@@ -3,6 +3,7 @@
 import grants
 import io
 import json
+import system
 
 import ./history { History }
 import ./problem { BadHistory, Problem }
@@ -12,6 +13,13 @@ import ./segment { Record, Segment }
 pub const record_suffix = ".checkpoint.json"
 
 pub fn read_history(folder: grants.Readable) -> History fails BadHistory | io.Error {
+  // The history has every record that was read, and no others.
+  claim if succeeds {
+    any read_records(_) returned records { is_permutation(result.records, records) }
+  }
+
+  claim fails == (read_records failed or History.new failed)
+
   History(read_records(folder))
 }
 
@@ -19,8 +27,34 @@ pub fn read_history(folder: grants.Readable) -> History fails BadHistory | io.Er
 fn read_records(folder: grants.Readable) -> List<Record> {
   claim before grants.Readable.read(_, name, _) { name.ends_with(record_suffix) }
 
+  // A trainer's own fields can be of any size.
+  claim before grants.Readable.read(_, _, max_bytes) { max_bytes == system.no_limit }
+
+  // No record is skipped or counted twice, whatever its name is and however many there are.
+  claim if succeeds {
+    any grants.Readable.list_names(_, place) returned names {
+      place == "." and result.map(record => record.name) == record_names(names)
+    }
+  }
+
+  // Each has what the JSON reader found in the whole of its own file.
+  claim if succeeds {
+    every record in result { was_in_its_file(record) }
+  }
+
+  // The folder is refused when the disk or the JSON reader refuses something, and only then.
+  claim fails
+    == (grants.Readable.list_names failed
+      or grants.Readable.read failed
+      or json.decode_strict<Segment> failed)
+
   var records = List<Record>(), problems = List<Problem>()
-  for name in folder.list_names(".") {
+  names = folder.list_names(".")
+  for at, name in names {
+    invariant if problems.is_empty() {
+      records.map(record => record.name) == record_names(names[..at])
+    }
+
     if not name.ends_with(record_suffix) { continue }
 
     // Trainers may add fields of their own, but a field that's given twice has no one meaning.
@@ -35,4 +69,17 @@ fn read_records(folder: grants.Readable) -> List<Record> {
 
   if not problems.is_empty() { fail BadHistory { problems } }
   records
+}
+
+// The suffix is spelled out again, so that a change to record_suffix doesn't change the claim too.
+spec fn record_names(names: [Text]) -> [Text] {
+  names.filter(name => name.ends_with(".checkpoint.json"))
+}
+
+spec fn was_in_its_file(record: Record) -> Bool {
+  any grants.Readable.read(_, name, _) returned contents {
+    name == record.name and any json.decode_strict<Segment>(source, _, _) returned segment {
+      source == contents and segment == record.segment
+    }
+  }
 }

@@ -23,6 +23,24 @@ test "only the folder's own records are read, and nothing is changed" {
   expect Fs.read.calls.size == 2 and Fs.changes_tried == 0
 }
 
+test "a record is found whatever the rest of its name is" {
+  name =
+    each("0000001000", "", ".hidden", "step 10, époque 1", "a.checkpoint.json", "0".repeat(239))
+  put("{name}.checkpoint.json", first)
+  expect read_run().records.map(record => record.name) == ["{name}.checkpoint.json"]
+}
+
+test "a file whose name is only nearly a record's is left alone" {
+  put(each("checkpoint.json", "9.checkpoint.json.tmp", "9.CHECKPOINT.JSON", "9.json"), first)
+  expect read_run().records.is_empty() and Fs.read.calls.is_empty()
+}
+
+test "a record is read to its end, past a trainer's own large fields" {
+  losses = "2.5,".repeat(5000)
+  put("a.checkpoint.json", first.replace(`"workers"`, "\"losses\":[{losses}2.5],\"workers\""))
+  expect read_run().totals == [640]
+}
+
 test "a trainer's own fields are skipped, and its total is checked" {
   put("a.checkpoint.json", first.replace("}", `,"loss":2.5,"samples_seen":600}`))
   expect problems() == [:wrong_total("a.checkpoint.json", 600, 640)]
@@ -122,6 +140,11 @@ test "a last record that can't be read doesn't shorten the run" {
   put("b.checkpoint.json", second)
   Fs.denied.push("run/b.checkpoint.json")
   expect read_run() fails io.Error { path: "b.checkpoint.json", reason: :denied, .. }
+}
+
+test "a folder that's named like a record is an error" {
+  put("a.checkpoint.json/weights", "")
+  expect read_run() fails io.Error { path: "a.checkpoint.json", .. }
 }
 
 test "whatever the disk does, the total is right or there's none" {

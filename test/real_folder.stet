@@ -1,4 +1,5 @@
-// Reads a long run from a real folder, and checks that a link can't lead the package out of it.
+// Reads a long run and a large record from real folders, and checks that a link can't lead the
+// package out of one.
 
 import file_details
 import grants
@@ -21,6 +22,15 @@ fn check_long_run(run: Path) {
   if history.samples_seen() != samples_seen { panic("the long run's total is wrong") }
 }
 
+fn check_large_record(run: Path) {
+  notes = "x".repeat(20_000_000)
+  fields = `"first_step":0,"steps":10,"micro_batch":8,"accumulation":2,"workers":4`
+  io.save("{run}/0000000010.checkpoint.json", "\{\"notes\":\"{notes}\",{fields}}", durable: false)
+
+  history = resumepos.read_history(grants.readable(run))
+  if history.samples_seen() != 640 { panic("the large record's total is wrong") }
+}
+
 fn check_link_out(run: Path, outside: Path) {
   segment = Segment { first_step: 0, steps: 1, micro_batch: 1, accumulation: 1, workers: 1 }
   io.save(outside, json.encode(segment))
@@ -35,6 +45,7 @@ fn check_link_out(run: Path, outside: Path) {
 
 fn main() {
   io.with_temp_folder(run => check_long_run(run))
+  io.with_temp_folder(run => check_large_record(run))
   io.with_temp_folder(top => {
     io.make_folders("{top}/run")
     check_link_out("{top}/run", "{top}/outside.json")
