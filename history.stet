@@ -45,6 +45,8 @@ pub fn History.samples_seen(self) -> Count {
 // Returns where to resume.
 pub fn History.position(self, schedule: Schedule, dataset_size: Positive) -> Position {
   claim result.samples_seen == samples_in(@records)
+  claim (result.phase == :warmup) == (samples_in(@records) < schedule.warmup_samples)
+  claim (result.phase == :finished) == (samples_in(@records) >= schedule.total_samples)
   claim identical(result.multiplier, schedule.multiplier_at(result.samples_seen))
   claim result.offset < dataset_size
   claim result.epoch * dataset_size + result.offset == samples_in(@records)

@@ -8,6 +8,25 @@ test "the offset starts again with each epoch" {
   expect places.map(place => (place.epoch, place.offset)) == [(0, 0), (0, 99), (1, 0), (2, 50)]
 }
 
+fn phase_and_multiplier(seen: Count, schedule: Schedule) -> (Phase, F64) {
+  segment = Segment { first_step: 0, steps: seen, micro_batch: 1, accumulation: 1, workers: 1 }
+  place = History([Record { name: "a", segment }]).position(schedule, 80)
+  (place.phase, place.multiplier)
+}
+
+test "a run's phase changes on the very sample that the schedule says" {
+  short = Schedule { warmup_samples: 4, total_samples: 8, decay: :linear }
+  expect phase_and_multiplier(3, short) == (:warmup, 0.75)
+  expect phase_and_multiplier(4, short) == (:decay, 1.0)
+  expect phase_and_multiplier(7, short) == (:decay, 0.25)
+  expect phase_and_multiplier(8, short) == (:finished, 0.0)
+}
+
+test "a run is never in a phase that has no samples" {
+  expect phase_and_multiplier(0, Schedule { ..plan, warmup_samples: 0 }) == (:decay, 1.0)
+  expect phase_and_multiplier(100, Schedule { ..plan, total_samples: 100 }) == (:finished, 0.0)
+}
+
 test "a dataset of one sample always resumes at its start" {
   place = position_at(Int.max_value(), plan, 1)
   expect place.epoch == Int.max_value() and place.offset == 0
