@@ -1,3 +1,4 @@
+import ./problem { Problem }
 import ./segment { Positive, Segment }
 
 fn record(name: Str, first_step: Count, steps: Count, micro_batch: Positive = 1) -> Record {
@@ -72,6 +73,24 @@ test "totals aren't compared across a gap, but are after it" {
   expect problems(records) == [:gap(5, 8), :wrong_total("c", 99, 71)]
 }
 
+test "totals aren't compared across an overlap, but are after it" {
+  records = [record("a", 0, 5), stating(record("b", 3, 7), 10), stating(record("c", 10, 1), 99)]
+  expect problems(records) == [:overlap("a", "b"), :wrong_total("c", 99, 11)]
+}
+
+test "a copy of a record isn't also blamed for its total" {
+  records = [stating(record("a", 0, 5), 5), stating(record("copy", 0, 5), 5)]
+  expect problems(records) == [:overlap("a", "copy")]
+}
+
+test "a total that's too large is listed once, with its record" {
+  failure = BadHistory {
+    problems: problems([record("a", 0, 2, Int.max_value()), record("b", 2, 1)]),
+  }
+
+  expect "{failure}" == "a takes the total past 9223372036854775807 samples"
+}
+
 type Few = Int where 0 <= it <= 6
 
 test "the gaps and overlaps are those that comparing every step and pair finds" (
@@ -103,7 +122,67 @@ test "the gaps and overlaps are those that comparing every step and pair finds" 
   }
 }
 
-fn problems(records: [Record]) -> List<problem.Problem> {
+// A plain model of NOTES.md's rules. It looks back from each record, and keeps no running state.
+fn model_problems(ordered: [Record]) -> List<Problem> {
+  var in_steps = List<Problem>(), in_totals = List<Problem>()
+  for at, Record { name, segment } in ordered {
+    reach = ordered[..at].map(earlier => model_end(earlier)).max() else 0
+    if segment.first_step > reach { in_steps.push(:gap(reach, segment.first_step)) }
+    if segment.first_step < reach {
+      furthest = ordered.first_where(earlier => model_end(earlier) == reach) else never
+      in_steps.push(:overlap(furthest.name, name))
+    }
+
+    if segment.samples_seen is some(stated) and model_total(ordered[..at + 1]) is some(due) {
+      if stated != due { in_totals.push(:wrong_total(name, stated, due)) }
+    }
+  }
+
+  in_steps + in_totals
+}
+
+fn model_end(of: Record) -> Int { of.segment.first_step + of.segment.steps }
+
+// Returns the total that the last record should state. It's none if a gap or an overlap comes
+// between that record and the latest stated total, or the start of the run.
+fn model_total(ordered: [Record]) -> Int? {
+  var samples = 0
+  for at, Record { segment, .. } in reverse ordered {
+    samples += segment.steps * segment.micro_batch
+    if at == 0 {
+      return if segment.first_step == 0 { samples } else { none }
+    }
+
+    if model_end(ordered[at - 1]) != segment.first_step { return none }
+    if ordered[at - 1].segment.samples_seen is some(stated) { return stated + samples }
+  }
+
+  none
+}
+
+// Each record starts near the end of the one before it, so that many follow on and some don't.
+type Start = follows | early | late
+data Sketch { start: Start, steps: Few, is_doubled: Bool, stated: Few? }
+
+test "the problems are exactly those of a plain model, in its order" (sketches: List<Sketch>) {
+  var records = List<Record>(), end = 0
+  for at, sketch in sketches {
+    first_step = match sketch.start {
+      :follows => end
+      :early => max(end - 3, 0)
+      :late => end + 1
+    }
+
+    end = first_step + sketch.steps
+    plain = record("r{at}", first_step, sketch.steps, if sketch.is_doubled { 2 } else { 1 })
+    records.push(if sketch.stated is some(total) { stating(plain, total) } else { plain })
+  }
+
+  ordered = records.sorted_by(each => (each.segment.first_step, model_end(each)))
+  expect problems(records) == model_problems(ordered)
+}
+
+fn problems(records: [Record]) -> List<Problem> {
   _ = History(records) catch e { return e.problems }
   []
 }
