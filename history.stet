@@ -21,6 +21,9 @@ pub fn History.new(records: [Record]) -> History fails BadHistory {
   claim if succeeds { is_permutation(result.records, records) }
   claim if succeeds { result.samples_seen() == samples_in(records) }
 
+  // A refusal always says why.
+  claim if fails BadHistory(bad) { not bad.problems.is_empty() }
+
   ordered = in_training_order(records)
   problems = step_problems(ordered) + total_problems(ordered)
   if not problems.is_empty() { fail BadHistory { problems } }
@@ -62,7 +65,7 @@ pub fn History.steps_done(self) -> Count {
   if @records.last() is some(last) { last.segment.end_step() } else { 0 }
 }
 
-proof fn last_step_counts_all(records: [Record]) {
+pub proof fn last_step_counts_all(records: [Record]) {
   require follow_on(records)
   claim if records.last() is some(last) {
     last.segment.first_step + last.segment.steps == steps_in(records)
@@ -76,6 +79,14 @@ fn in_training_order(records: [Record]) -> List<Record> {
   claim every at in 1..result.size {
     result[at - 1].segment.first_step <= result[at].segment.first_step
   }
+
+  claim every at in 1..result.size {
+    if result[at - 1].segment.first_step == result[at].segment.first_step {
+      result[at - 1].segment.steps <= result[at].segment.steps
+    }
+  }
+
+  claim is_permutation(result, records)
 
   records.sorted_by(record => (record.segment.first_step, record.segment.steps))
 }

@@ -1,8 +1,9 @@
-// Rules that compare two histories. This file is only here for its proofs.
+// Rules about whole histories. This file is only here for its proofs.
 
-import ./history { History }
+import ./history { History, last_step_counts_all }
+import ./problem { follow_on }
 import ./schedule { Schedule }
-import ./segment { Positive, samples_in }
+import ./segment { Count, Positive, Record, samples_in, steps_in }
 
 pub proof fn only_the_total_matters(
   a: History,
@@ -15,4 +16,23 @@ pub proof fn only_the_total_matters(
   claim if a.position(plan, dataset_size) returns first {
     if b.position(plan, dataset_size) returns second { identical(first, second) }
   }
+}
+
+// No step is counted twice or left out, and none is counted that the run hasn't reached.
+pub proof fn each_step_counts_once(history: History, step: Count) {
+  claim records_with(history.records, step) == if step < history.steps_done() { 1 } else { 0 }
+
+  covered_once(history.records, step)
+}
+
+spec fn records_with(records: [Record], step: Int) -> Int {
+  records.count(record => 0 <= step - record.segment.first_step < record.segment.steps)
+}
+
+proof fn covered_once(records: [Record], step: Count) {
+  require follow_on(records)
+  claim records_with(records, step) == if step < steps_in(records) { 1 } else { 0 }
+
+  last_step_counts_all(records)
+  if records.size > 0 { covered_once(records[..records.size - 1], step) }
 }
