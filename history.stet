@@ -47,6 +47,7 @@ pub fn History.samples_seen(self) -> Count {
 
 // Returns where to resume.
 pub fn History.position(self, schedule: Schedule, dataset_size: Positive) -> Position {
+  claim never panics
   claim result.samples_seen == samples_in(@records)
   claim (result.phase == :warmup) == (samples_in(@records) < schedule.warmup_samples)
   claim (result.phase == :finished) == (samples_in(@records) >= schedule.total_samples)

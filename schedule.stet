@@ -29,7 +29,8 @@ pub fn Schedule.phase_at(self, samples_seen: Count) -> Phase {
 
 // Returns what to multiply the peak learning rate by, for the step after this many samples.
 pub fn Schedule.multiplier_at(self, samples_seen: Count) -> Fraction {
-  claim never panics except [half_cosine]
+  claim never panics
+  claim 0.0 <= result <= 1.0  // Fraction says so too, but this would outlast a change to it.
   claim if samples_seen >= @warmup_samples { result >= @final_multiplier }
   claim if samples_seen == 0 and @warmup_samples > 0 { result == 0.0 }
   claim if samples_seen >= @total_samples { result == @final_multiplier }
@@ -52,8 +53,14 @@ fn Decay.fallen_at(self, progress: Fraction) -> Fraction {
   }
 }
 
-// The proofs don't reach inside cos, so this result's range is checked on every call.
-fn half_cosine(progress: Fraction) -> Fraction { (1.0 - (pi * progress).cos()) / 2.0 }
+// The prover can show that this cosine isn't NaN, but not that its rounding stays within -1 to 1.
+// The clamp settles that, and leaves any value in that range as it is.
+fn half_cosine(progress: Fraction) -> Fraction {
+  claim never panics
+
+  cosine = (pi * progress).cos().clamp(-1.0, 1.0)
+  (1.0 - cosine) / 2.0
+}
 
 // Goes part of the way from 1 down to the floor. Without max, rounding could land just below it.
 fn lowered(floor: Fraction, fallen: Fraction) -> Fraction {

@@ -22,6 +22,36 @@ test "a cosine schedule falls to its final multiplier" {
   expect cosine.multiplier_at(500) == 0.1
 }
 
+// Adds up the cosine's power series, so that it shares nothing with the code's cos or its clamp.
+fn series_cos(angle: F64) -> F64 {
+  var sum = 1.0, term = 1.0
+  for n in 1..=20 {
+    term *= -angle * angle / F64((2 * n - 1) * 2 * n)
+    sum += term
+  }
+
+  sum
+}
+
+test "each decay follows its formula at every sample" {
+  decay = each(Decay.all)
+  floor = each(0.0, 0.1, 1.0)
+  plan = Schedule { warmup_samples: 70, total_samples: 1070, decay, final_multiplier: floor }
+  for done in 0..=1000 {
+    progress = F64(done) / 1000.0
+    left = match decay {
+      :linear => 1.0 - progress
+      :cosine => (1.0 + series_cos(pi * progress)) / 2.0
+    }
+
+    expect is_near(plan.multiplier_at(70 + done), floor + (1.0 - floor) * left)
+  }
+}
+
+test "the clamp changes no cosine" (progress: Fraction) {
+  expect half_cosine(progress) == (1.0 - (pi * progress).cos()) / 2.0
+}
+
 test "the warmup, the decay or both can be empty" {
   expect Schedule { ..linear, warmup_samples: 0 }.multiplier_at(0) == 1.0
   expect Schedule { ..linear, total_samples: 100, final_multiplier: 1.0 }.multiplier_at(100) == 1.0
