@@ -13,6 +13,8 @@ import ./segment { Record, Segment }
 pub const record_suffix = ".checkpoint.json"
 
 pub fn read_history(folder: grants.Readable) -> History fails BadHistory | io.Error {
+  claim never panics
+
   // The history has every record that was read, and no others.
   claim if succeeds {
     any read_records(_) returned records { is_permutation(result.records, records) }
