@@ -33,5 +33,12 @@ pub const record_suffix: Str = checkpoints.record_suffix
 // don't add up to one history, this fails with a list of the problems.
 pub fn read_history(folder: grants.Readable) -> History fails BadHistory | io.Error
     uses files.read {
+  // What's proved of checkpoints.read_history holds for this too.
+  claim never panics
+  claim fails == (checkpoints.read_history failed)
+  claim if succeeds {
+    any checkpoints.read_history(_) returned found { identical(result, found) }
+  }
+
   checkpoints.read_history(folder)
 }
