@@ -91,20 +91,47 @@ test "a resize keeps the count, and a lost record is noticed" with resumepos {
 
 ## What's proved
 
-These are about the records once they've been read.
+Reading a folder:
+- A history has one record for each listed name that ends with `.checkpoint.json`, and no others.
+  Each holds what the JSON reader found in that whole file. No other file is read.
+- The package sets no limit on a record's name or size, or on how many there are. Reading fails
+  exactly when the disk or the JSON reader refuses something, or the records don't agree.
+
+These stop at what the disk returns, and at what the JSON reader makes of it.
+
+The records, once they've been read:
 - The total is the sum, over all segments, of steps × micro-batch × accumulation × workers.
 - The total never goes down from one record to the next.
 - Records are accepted exactly when, put in step order, they start at 0, each starts where the one
-  before it ends, every stated total is right and the total fits in an Int.
+  before it ends, every stated total is right and the total fits in an Int. In that order, a segment
+  with no steps goes before one that starts at the same step. A refusal lists at least one problem.
+- Every step that's been done is in exactly one of a history's records.
+
+The position:
 - Two histories with the same total have the same position, multiplier included, however they were
   split.
 - The offset is smaller than the dataset, and epoch × dataset size + offset is the total.
-- The multiplier is between 0 and 1 during the warmup, a linear decay and after the end. In a cosine
-  decay, the curve's range is checked on every call instead.
+- The phase is `:warmup` while the total is below `warmup_samples`, `:finished` once it has reached
+  `total_samples`, and `:decay` in between.
+- The multiplier is between 0 and 1, in every phase and for both decays. It's never below
+  `final_multiplier` after the warmup, and equals it from `total_samples` on. For a cosine decay,
+  the range rests on clamping the cosine to -1 to 1, and on a proof that it's never NaN.
+
+`read_history`, `History(records)`, `position` and `multiplier_at` never panic, as long as memory
+lasts and the disk's own code doesn't panic.
+
+## What's checked at run time
+
+The values that your code passes in have to fit their types, and panic at your call if they don't.
+For example, a dataset can't be empty, and a schedule can't end before its warmup does.
 
 ## What's only tested
 
-- Finding and parsing the record files, including on a failing disk, and a real folder of 20,000.
-- Which problems a refused history lists, and where a segment with no steps goes in the order.
-- The phases and the shapes of the curves.
+- Which files count as valid records, such as that a missing batch size is never guessed at.
+- Which problems a refused history lists, and their order. Gaps, overlaps and wrong totals are
+  compared with a plain model.
+- The shapes of the curves, and that the clamp changes no cosine.
+- A failing disk, and a real one with 20,000 records, a record of 20 MB or a link out of the folder.
 - The fake folder.
+- That `may use files.read` is the only grant that the package needs, and that this page's examples
+  and the demo work. test/readme.sh adds the package to a new program to try them.
