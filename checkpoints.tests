@@ -121,9 +121,12 @@ test "fields that have only one meaning are accepted" {
   expect read_run().totals == [640]
 }
 
-test "NaN and Infinity aren't JSON, even in a trainer's own field" {
-  put("a.checkpoint.json", first.replace("}", each(`,"loss":NaN}`, `,"loss":Infinity}`)))
-  expect problems() is [:malformed("a.checkpoint.json", _)]
+// Python's json.dump writes these words by default, as for a gradient that overflowed.
+test "NaN or Infinity in a trainer's own field doesn't spoil its record" {
+  word = each("NaN", "Infinity", "-Infinity")
+  value = each(word, "[2.5, {word}]", "\{\"best\": {word}}")
+  put("a.checkpoint.json", first.replace(`"workers"`, "\"loss\": {value}, \"workers\""))
+  expect read_run().totals == [640]
 }
 
 test "every malformed record is listed, with its reason" {
