@@ -10,8 +10,6 @@
   looks like a new run too. A folder that doesn't exist is an error.
 - **Does a run skip the last partial batch of each epoch?** Here it doesn't: batches run on from one
   epoch into the next. A data loader that drops that batch would need a different offset.
-- **Should a `NaN` or `Infinity` in a trainer's own field spoil its record?** Here it does, since the
-  file isn't JSON. But Python's `json.dump` writes them by default, as for a loss that diverged.
 
 ## Rules that must always hold
 1. My total is the sum, over all segments, of steps × micro-batch × accumulation × workers.
@@ -28,6 +26,8 @@
   gaps.
 - Only `samples_seen` can be left out or null. Any of a segment's six fields makes a record malformed
   if it's given twice, but a trainer's own field doesn't. `640.0` counts as a whole number.
+- A record can have comments and trailing commas. `NaN` or `Infinity` in one of a segment's six
+  fields makes it malformed.
 - Gaps and overlaps are listed first, and then totals, each in step order.
 - Every record that overlaps another is named, but not every pair: each is listed with the earlier
   record that reaches furthest.

@@ -58,7 +58,8 @@ steps since the record before it, and `json.encode(segment)` writes one:
 
 `first_step` is how many steps came before the segment, so a run starts at 0. `samples_seen` is
 optional. It's the trainer's own total for the run at the end of the segment, and is checked against
-the package's. Other fields and other files are ignored. A folder with no records is a new run.
+the package's. Other files are ignored. So are other fields, even if they hold the `NaN` or
+`Infinity` that Python writes. A folder with no records is a new run.
 
 | `BadHistory.problems` can hold | When |
 |-|-|

@@ -59,8 +59,10 @@ fn read_records(folder: grants.Readable) -> List<Record> {
 
     if not name.ends_with(record_suffix) { continue }
 
+    // Python writes NaN and Infinity. They become text, since null would pass for no stated total.
+    contents = json.make_strict(folder.read(name), :text)
+
     // Trainers may add fields of their own, but a field that's given twice has no one meaning.
-    contents = folder.read(name)
     segment = json.decode_strict<Segment>(contents, ignores_unknown_names: true) catch e {
       problems.push(:malformed(name, "{e}"))
       continue
@@ -81,7 +83,7 @@ spec fn record_names(names: [Text]) -> [Text] {
 spec fn was_in_its_file(record: Record) -> Bool {
   any grants.Readable.read(_, name, _) returned contents {
     name == record.name and any json.decode_strict<Segment>(source, _, _) returned segment {
-      source == contents and segment == record.segment
+      source == json.make_strict(contents, :text) and segment == record.segment
     }
   }
 }

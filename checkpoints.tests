@@ -91,7 +91,7 @@ test "a field that's left out is never guessed at" {
 
 test "a field that's null, out of range, not a whole number or given twice is malformed" {
   field = each(needed)
-  value = each("null", "-1", "1.5", `"1"`, "9223372036854775808", "1,\"{field}\":1")
+  value = each("null", "-1", "1.5", "NaN", `"1"`, "9223372036854775808", "1,\"{field}\":1")
   put("a.checkpoint.json", record_without(field, ",\"{field}\":{value}"))
   expect problems() is [:malformed("a.checkpoint.json", reason)] and reason.contains(field)
 }
@@ -103,7 +103,7 @@ test "no part of the batch size can be zero" {
 }
 
 test "a stated total that can't be read isn't taken for none" {
-  value = each("-1", "640.5", `"640"`, `640,"samples_seen":640`)
+  value = each("-1", "640.5", "NaN", "Infinity", `"640"`, `640,"samples_seen":640`)
   put("a.checkpoint.json", first.replace("}", ",\"samples_seen\":{value}}"))
   expect problems() is [:malformed("a.checkpoint.json", reason)] and reason.contains("samples_seen")
 }
@@ -115,6 +115,8 @@ test "fields that have only one meaning are accepted" {
     `"loss":1,"loss":2`,
     `"optimizer":{"steps":3,"workers":[1,2]}`,
     `"seed":340282366920938463463374607431768211455`,
+    `"samples_seen":640,`,
+    `"samples_seen":640 /* checked by hand */`,
   )
 
   put("a.checkpoint.json", first.replace("}", ",{fields}}\n"))
@@ -127,6 +129,17 @@ test "NaN or Infinity in a trainer's own field doesn't spoil its record" {
   value = each(word, "[2.5, {word}]", "\{\"best\": {word}}")
   put("a.checkpoint.json", first.replace(`"workers"`, "\"loss\": {value}, \"workers\""))
   expect read_run().totals == [640]
+}
+
+test "a comment can't join two numbers, or hide that a record was cut short" {
+  put("a.checkpoint.json", each(first.replace("10", "1/**/0"), "{first} /* cut"))
+  expect problems() is [:malformed("a.checkpoint.json", _)]
+}
+
+test "a record that's cut short anywhere is malformed" {
+  whole = first.replace("}", `,"loss":NaN,"best":{"at":-Infinity},"samples_seen":640}`)
+  put("a.checkpoint.json", whole[..each(0..whole.size)])
+  expect problems() is [:malformed("a.checkpoint.json", _)]
 }
 
 test "every malformed record is listed, with its reason" {
