@@ -83,6 +83,22 @@ test "a copy of a record isn't also blamed for its total" {
   expect problems(records) == [:overlap("a", "copy")]
 }
 
+test "a record isn't blamed for the total of an attempt that it doesn't go on from" {
+  records = [
+    stating(record("start", 0, 100), 100),
+    stating(record("abandoned", 100, 100), 200),
+    stating(record("resized", 100, 100, 2), 300),
+    stating(record("next", 200, 10, 2), 320),
+  ]
+
+  expect problems(each(records, records.reversed())) is [:overlap(_, _)]
+}
+
+test "an overlap doesn't hide a wrong total that's plain without it" {
+  records = [record("long", 0, 100), record("inner", 10, 5), stating(record("next", 100, 10), 3)]
+  expect problems(records) == [:overlap("long", "inner"), :wrong_total("next", 3, 110)]
+}
+
 test "a total that's too large is listed once, with its record" {
   failure = BadHistory {
     problems: problems([record("a", 0, 2, Int.max_value()), record("b", 2, 1)]),
