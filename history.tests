@@ -198,6 +198,48 @@ test "the problems are exactly those of a plain model, in its order" (sketches: 
   expect problems(records) == model_problems(ordered)
 }
 
+// A stretch of training that goes on from one of the checkpoints so far, or from the run's start.
+type Short = Int where 0 <= it <= 2
+data Attempt { checkpoints_back: Short, steps: Short, is_doubled: Bool, states_total: Bool }
+
+// Returns what a trainer that never miscounts would record, with the true total after each.
+fn trained(attempts: [Attempt]) -> List<(Record, Count)> {
+  var saved = List<(Record, Count)>()
+  for at, attempt in attempts {
+    (first_step, before) = match saved.get(at - 1 - attempt.checkpoints_back) {
+      some((parent, total)) => (parent.segment.end_step(), total)
+      none => (0, 0)
+    }
+
+    micro_batch = if attempt.is_doubled { 2 } else { 1 }
+    after = before + attempt.steps * micro_batch
+    plain = record("r{at}", first_step, attempt.steps, micro_batch)
+    saved.push((if attempt.states_total { stating(plain, after) } else { plain }, after))
+  }
+
+  saved
+}
+
+test "a total that's right is never blamed, however often the run went back" (
+  attempts: List<Attempt>,
+) {
+  records = trained(attempts).map(saved => saved.0)
+  expect problems(each(records, records.reversed())).all(found => found is :overlap(_, _))
+}
+
+// With one batch size, every attempt that reaches a step has the same total there.
+test "one wrong total is listed alone, however often the run went back" (attempts: List<Attempt>) {
+  saved = trained(attempts.map(attempt => Attempt { ..attempt, is_doubled: false }))
+  for (miscounted, due) in saved {
+    if miscounted.segment.steps == 0 { continue }
+
+    var records = saved.map(each => each.0)
+    records.push(stating(Record { ..miscounted, name: "wrong" }, due + 1))
+    in_totals = problems(records).filter(found => found is not :overlap(_, _))
+    expect in_totals == [:wrong_total("wrong", due + 1, due)]
+  }
+}
+
 fn problems(records: [Record]) -> List<Problem> {
   _ = History(records) catch e { return e.problems }
   []
