@@ -31,9 +31,10 @@
 - Gaps and overlaps are listed first, and then totals, each in step order.
 - Every record that overlaps another is named, but not every pair: each is listed with the earlier
   record that reaches furthest.
-- Stated totals aren't compared across a gap or an overlap: a total is only carried on to the next
-  record in step order, and only if that starts where this one ends. After a wrong total, checking
-  goes on from the stated one, so that one mistake isn't blamed on every later record.
+- A record's stated total is checked against the total at its first step, which comes from the
+  records that end there. It isn't checked after a gap, or if several records with steps end there
+  and aren't known to agree. After a wrong total, checking goes on from the stated one, so that one
+  mistake isn't blamed on every later record.
 - If the newest record is lost, nothing shows it, and the run resumes from the one before.
 - A link that leads out of the folder, or a folder that's named like a record, is an `io.Error`.
 - With a warmup, the multiplier for the very first step is 0.

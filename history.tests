@@ -94,6 +94,12 @@ test "a record isn't blamed for the total of an attempt that it doesn't go on fr
   expect problems(each(records, records.reversed())) is [:overlap(_, _)]
 }
 
+test "attempts whose totals are unknown aren't taken to agree" {
+  attempts = [record("a", 0, 1), record("b", 0, 1, 2), record("a2", 1, 1), record("b2", 1, 1)]
+  ends = [stating(record("a3", 2, 0), 2), stating(record("b3", 2, 0), 3)]
+  expect problems(attempts[..] + ends) == [:overlap("a", "b"), :overlap("a2", "b2")]
+}
+
 test "an overlap doesn't hide a wrong total that's plain without it" {
   records = [record("long", 0, 100), record("inner", 10, 5), stating(record("next", 100, 10), 3)]
   expect problems(records) == [:overlap("long", "inner"), :wrong_total("next", 3, 110)]
@@ -138,9 +144,9 @@ test "the gaps and overlaps are those that comparing every step and pair finds" 
   }
 }
 
-// A plain model of NOTES.md's rules. It looks back from each record, and keeps no running state.
+// A plain model of NOTES.md's rules. It looks back from each record at all the earlier ones.
 fn model_problems(ordered: [Record]) -> List<Problem> {
-  var in_steps = List<Problem>(), in_totals = List<Problem>()
+  var in_steps = List<Problem>(), in_totals = List<Problem>(), afters = List<Int?>()
   for at, Record { name, segment } in ordered {
     reach = ordered[..at].map(earlier => model_end(earlier)).max() else 0
     if segment.first_step > reach { in_steps.push(:gap(reach, segment.first_step)) }
@@ -149,9 +155,13 @@ fn model_problems(ordered: [Record]) -> List<Problem> {
       in_steps.push(:overlap(furthest.name, name))
     }
 
-    if segment.samples_seen is some(stated) and model_total(ordered[..at + 1]) is some(due) {
-      if stated != due { in_totals.push(:wrong_total(name, stated, due)) }
+    before = model_total(ordered[..at], afters, segment.first_step)
+    due = before.map(total => total + segment.steps * segment.micro_batch)
+    if segment.samples_seen is some(stated) and due is some(expected) and stated != expected {
+      in_totals.push(:wrong_total(name, stated, expected))
     }
+
+    afters.push(if segment.samples_seen is some(stated) { stated } else { due })
   }
 
   in_steps + in_totals
@@ -159,21 +169,18 @@ fn model_problems(ordered: [Record]) -> List<Problem> {
 
 fn model_end(of: Record) -> Int { of.segment.first_step + of.segment.steps }
 
-// Returns the total that the last record should state. It's none if a gap or an overlap comes
-// between that record and the latest stated total, or the start of the run.
-fn model_total(ordered: [Record]) -> Int? {
-  var samples = 0
-  for at, Record { segment, .. } in reverse ordered {
-    samples += segment.steps * segment.micro_batch
-    if at == 0 {
-      return if segment.first_step == 0 { samples } else { none }
-    }
-
-    if model_end(ordered[at - 1]) != segment.first_step { return none }
-    if ordered[at - 1].segment.samples_seen is some(stated) { return stated + samples }
+// Returns the total at a step, from the records that end there and the total after each. It's none
+// if no record does, or if several that have steps aren't known to agree.
+fn model_total(earlier: [Record], afters: [Int?], step: Int) -> Int? {
+  var arrivals = List<Int?>(), latest: Int? = if step == 0 { 0 } else { none }
+  for at, other in earlier {
+    if model_end(other) != step { continue }
+    if other.segment.steps > 0 { arrivals.push(afters[at]) }
+    latest = afters[at]
   }
 
-  none
+  agree = arrivals.all(total => total is not none and total == arrivals[0])
+  if arrivals.size <= 1 or agree { latest } else { none }
 }
 
 // Each record starts near the end of the one before it, so that many follow on and some don't.

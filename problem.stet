@@ -58,16 +58,27 @@ pub fn step_problems(records: [Record]) -> List<Problem> {
 pub fn total_problems(records: [Record]) -> List<Problem> {
   claim if follow_on(records) { result.is_empty() == add_up(records) }
 
-  // The total is unknown after a gap or an overlap, until a record states it again.
-  var problems = List<Problem>(), total: Count? = 0
+  // A record goes on from the total at its first step. That's unknown after a gap, until a record
+  // states it again. It's disputed if several records' steps end there, unless they're known to
+  // agree, since nothing says which of them the run went on from.
+  var problems = List<Problem>(), total_at = Map<Count, Count?>(), disputed = Set<Count>()
+  total_at[0] = 0
   for at, record in records {
     invariant if follow_on(records) { problems.is_empty() == add_up(records[..at]) }
     invariant if follow_on(records) and problems.is_empty() {
-      total is some(known) and known == samples_in(records[..at])
+      total_at.get(start_due(records, at)) is some(some(known))
+        and known == samples_in(records[..at])
     }
 
-    previous_end = if at == 0 { 0 } else { records[at - 1].segment.end_step() }
-    if record.segment.first_step != previous_end { total = none }
+    invariant if follow_on(records) {
+      disputed.is_empty() and every step: Count {
+        if total_at.has(step) { step <= start_due(records, at) }
+      }
+    }
+
+    (first_step, end_step) = (record.segment.first_step, record.segment.end_step())
+    var total: Count? = total_at.get(first_step) else none
+    if disputed.has(first_step) { total = none }
 
     if total is some(before) {
       total = record.segment.total_after(before)
@@ -82,6 +93,12 @@ pub fn total_problems(records: [Record]) -> List<Problem> {
       // Going on from the stated total keeps one mistake from being blamed on every later record.
       total = recorded
     }
+
+    if end_step > first_step and total_at.get(end_step) is some(other) {
+      if total is none or other != total { disputed.add(end_step) }
+    }
+
+    total_at[end_step] = total
   }
 
   problems
