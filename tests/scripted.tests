@@ -37,6 +37,22 @@ test "a run that went back to an older checkpoint overlaps itself" {
   expect problems() == [:overlap("2.checkpoint.json", "again.checkpoint.json")]
 }
 
+test "a second run in the same folder overlaps the first, and doesn't replace it" {
+  var first = FakeRun("run")
+  first.train(100)
+  var second = FakeRun("run")
+  second.resize(micro_batch: 2, accumulation: 1, workers: 1)
+  second.train(100)
+  expect problems() is [:overlap(_, _)]
+}
+
+test "a scripted record survives the training that follows" {
+  var run = FakeRun("run")
+  run.write("1.checkpoint.json", `{"first_step":0,`)
+  run.train(100)
+  expect problems() is [:malformed("1.checkpoint.json", _)]
+}
+
 test "a record that was cut short is malformed" {
   FakeRun("run").write("1.checkpoint.json", `{"first_step":0,`)
   expect problems() is [:malformed("1.checkpoint.json", _)]
