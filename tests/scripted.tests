@@ -77,3 +77,23 @@ test "any run of segments and resizes reads back as it was trained" (actions: Li
   expect history.totals.map(total => Int(total)) == totals
   expect history.steps_done() == run.steps_done
 }
+
+type Number = Int where 1 <= it <= 4
+type Event = train | lose_record | start_again | write(Number)
+
+test "training adds one record, and leaves every other file as it was" (events: List<Event>) {
+  var run = FakeRun("run")
+  for event in events {
+    match event {
+      :train => {
+        before = Fs.files
+        run.train(1)
+        expect Fs.files.size == before.size + 1
+        expect before.all((path, contents) => Fs.files.get(path) == contents)
+      }
+      :lose_record => run.train_unrecorded(1)
+      :start_again => run = FakeRun("run")
+      :write(number) => run.write("{number}.checkpoint.json", "scripted")
+    }
+  }
+}
