@@ -88,7 +88,8 @@ test "a resize keeps the count, and a lost record is noticed" with resumepos {
 }
 ```
 
-`run.save(name, segment)` adds any record, and `run.write(name, contents)` any file.
+`run.save(name, segment)` adds any record, and `run.write(name, contents)` any file. `run.train` never
+overwrites a record, so a second `FakeRun` in the same folder overlaps the first.
 
 ## What's proved
 

@@ -12,12 +12,12 @@ pub type FakeRun {
   micro_batch: Positive = 1,
   accumulation: Positive = 1,
   workers: Positive = 1,
-  segments_trained: Count = 0,
+  record_number: Count = 0,
   pub readonly steps_done: Count = 0,
   pub readonly samples_seen: Count = 0,  // includes the segments whose records were lost
 }
 
-// Creates the folder, with no records in it.
+// Starts a run at step 0, and creates its folder. Any files that are already there stay.
 pub fn FakeRun.new(folder: Str) -> FakeRun {
   Fs.folders[folder] = true
   FakeRun { folder }
@@ -30,10 +30,13 @@ pub fn FakeRun.resize(edit self, micro_batch: Positive, accumulation: Positive, 
   @workers = workers
 }
 
-// Trains a segment and saves its record. The first is 1.checkpoint.json, and so on.
+// Trains a segment and saves its record. The first is 1.checkpoint.json, and so on. A name that's
+// taken is skipped, so that no scripted record is lost.
 pub fn FakeRun.train(edit self, steps: Count) {
   trained = @advance(steps)
-  @save("{@segments_trained}{record_suffix}", trained)
+  edit files = Fs.files  // A plain read would copy the whole disk for each record.
+  while files.has("{@folder}/{@record_number}{record_suffix}") { @record_number += 1 }
+  @save("{@record_number}{record_suffix}", trained)
 }
 
 // Trains a segment whose record is lost. That leaves a gap, once a later one is saved.
@@ -49,7 +52,7 @@ pub fn FakeRun.write(self, name: Str, contents: [u8]) {
 
 // This counts by itself, and not with the package's code, so that a test can compare the two.
 fn FakeRun.advance(edit self, steps: Count) -> Segment {
-  @segments_trained += 1
+  @record_number += 1
   @steps_done += steps
   @samples_seen += steps * @micro_batch * @accumulation * @workers
 

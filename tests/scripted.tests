@@ -58,6 +58,12 @@ test "a record that was cut short is malformed" {
   expect problems() is [:malformed("1.checkpoint.json", _)]
 }
 
+test "a long run is quick to script" {
+  var run = FakeRun("run")
+  for _ in 0..50_000 { run.train(1) }
+  expect Fs.files.size == 50_000
+}
+
 type Factor = Int where 1 <= it <= 4096
 type Action = train(u16) | resize(Factor, Factor, Factor)
 
