@@ -33,6 +33,14 @@ pub const record_suffix: Str = checkpoints.record_suffix
 // don't add up to one history, this fails with a list of the problems.
 pub fn read_history(folder: grants.Readable) -> History fails BadHistory | io.Error
     uses files.read {
+  // No file is opened but the folder's listed records, by any route.
+  claim never uses files except [grants.Readable.list_names, grants.Readable.read]
+  claim before grants.Readable.read(_, name, _) {
+    name.ends_with(".checkpoint.json") and any grants.Readable.list_names(_, place) returned names {
+      place == "." and names.has(name)
+    }
+  }
+
   // What's proved of checkpoints.read_history holds for this too.
   claim never panics
   claim fails == (checkpoints.read_history failed)
