@@ -21,6 +21,7 @@ pub fn read_history(folder: grants.Readable) -> History fails BadHistory | io.Er
   }
 
   claim fails == (read_records failed or History.new failed)
+  claim if fails BadHistory(bad) { not bad.problems.is_empty() }
 
   History(read_records(folder))
 }
@@ -49,6 +50,9 @@ fn read_records(folder: grants.Readable) -> List<Record> {
     == (grants.Readable.list_names failed
       or grants.Readable.read failed
       or json.decode_strict<Segment> failed)
+
+  // A refusal always says why.
+  claim if fails BadHistory(bad) { not bad.problems.is_empty() }
 
   var records = List<Record>(), problems = List<Problem>()
   names = folder.list_names(".")

@@ -44,6 +44,7 @@ pub fn read_history(folder: grants.Readable) -> History fails BadHistory | io.Er
   // What's proved of checkpoints.read_history holds for this too.
   claim never panics
   claim fails == (checkpoints.read_history failed)
+  claim if fails BadHistory(bad) { not bad.problems.is_empty() }
   claim if succeeds {
     any checkpoints.read_history(_) returned found { identical(result, found) }
   }
