@@ -48,6 +48,16 @@ test "each decay follows its formula at every sample" {
   }
 }
 
+// Scaling by a power of two rounds nothing, so the multipliers are exactly equal.
+test "a schedule has the same shape at any size" {
+  small = Schedule { warmup_samples: 70, total_samples: 1070, decay: each(Decay.all) }
+  scale = 1 << each(1..=52)
+  large = Schedule { ..small, warmup_samples: 70 * scale, total_samples: 1070 * scale }
+  for seen in 0..=1070 {
+    expect large.multiplier_at(seen * scale) == small.multiplier_at(seen)
+  }
+}
+
 test "the clamp changes no cosine" (progress: Fraction) {
   expect half_cosine(progress) == (1.0 - (pi * progress).cos()) / 2.0
 }
