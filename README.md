@@ -95,11 +95,14 @@ overwrites a record, so a second `FakeRun` in the same folder overlaps the first
 
 Reading a folder:
 - A history has one record for each listed name that ends with `.checkpoint.json`, and no others.
-  Each holds what the JSON reader found in that whole file. No other file is read.
+  Each holds what the JSON reader found in that whole file. No other file is opened, and
+  nothing is written.
 - The package sets no limit on a record's name or size, or on how many there are. Reading fails
-  exactly when the disk or the JSON reader refuses something, or the records don't agree.
+  exactly when the disk or the JSON reader refuses something, or the records don't agree. Unless
+  it was the disk, at least one problem is listed.
 
-These stop at what the disk returns, and at what the JSON reader makes of it.
+These stop at what the disk returns, and at what the JSON reader (`json.make_strict`, and then
+`json.decode_strict`) makes of it.
 
 The records, once they've been read:
 - The total is the sum, over all segments, of steps × micro-batch × accumulation × workers.
@@ -131,8 +134,9 @@ For example, a dataset can't be empty, and a schedule can't end before its warmu
 
 - Which files count as valid records, such as that a missing batch size is never guessed at.
 - Which problems a refused history lists, and their order. Gaps, overlaps and wrong totals are
-  compared with a plain model.
-- The shapes of the curves, and that the clamp changes no cosine.
+  compared with a plain model. In runs that go back to older checkpoints, a right total is never
+  blamed.
+- The shapes of the curves, at small and large sizes, and that the clamp changes no cosine.
 - A failing disk, and a real one with 20,000 records, a record of 20 MB or a link out of the folder.
 - The fake folder.
 - That `may use files.read` is the only grant that the package needs, and that this page's examples
