@@ -94,8 +94,9 @@ test "training adds one record, and leaves every other file as it was" (events: 
       :train => {
         before = Fs.files
         run.train(1)
-        expect Fs.files.size == before.size + 1
-        expect before.all((path, contents) => Fs.files.get(path) == contents)
+        after = Fs.files
+        expect after.size == before.size + 1
+        expect before.all((path, contents) => after.get(path) == contents)
       }
       :lose_record => run.train_unrecorded(1)
       :start_again => run = FakeRun("run")
