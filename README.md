@@ -49,6 +49,9 @@ A `Schedule` rises in a line from 0 to 1 over `warmup_samples`. It then decays, 
 `:cosine`, to `final_multiplier` (0 unless you give one) at `total_samples`, and stays there.
 `total_samples` includes the warmup, so it can't be less than `warmup_samples`.
 
+Batches run on from one epoch into the next, so the offset doesn't suit a data loader that drops
+each epoch's last batch.
+
 ## Records
 
 A record is a file directly in the folder whose name ends with `.checkpoint.json`. It describes the
@@ -137,7 +140,8 @@ For example, a dataset can't be empty, and a schedule can't end before its warmu
   compared with a plain model. In runs that go back to older checkpoints, a right total is never
   blamed.
 - The shapes of the curves, at small and large sizes, and that the clamp changes no cosine.
-- A failing disk, and a real one with 20,000 records, a record of 20 MB or a link out of the folder.
+- A failing disk, and a real one with 20,000 records, a record of 20 MB, a link to a record or a
+  link out of the folder.
 - The fake folder.
 - That `may use files.read` is the only grant that the package needs, and that this page's examples
   and the demo work. test/readme.sh adds the package to a new program to try them.

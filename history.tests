@@ -38,6 +38,10 @@ test "a copy of a record is an overlap" {
   expect problems([record("a", 0, 5), record("b", 0, 5)]) == [:overlap("a", "b")]
 }
 
+test "a record with no steps overlaps one that it's inside" {
+  expect problems([record("a", 0, 5), record("b", 3, 0)]) == [:overlap("a", "b")]
+}
+
 test "records inside a long one overlap it, and leave no gap between them" {
   records = [record("long", 0, 100), record("a", 10, 5), record("b", 50, 5), record("c", 100, 5)]
   expect problems(records) == [:overlap("long", "a"), :overlap("long", "b")]
@@ -71,6 +75,10 @@ test "one wrong batch size isn't blamed on the records after it" {
 test "totals aren't compared across a gap, but are after it" {
   records = [record("a", 0, 5), stating(record("b", 8, 2), 70), stating(record("c", 10, 1), 99)]
   expect problems(records) == [:gap(5, 8), :wrong_total("c", 99, 71)]
+}
+
+test "where a total falls across a gap, only the gap is listed" {
+  expect problems([stating(record("a", 0, 5), 5), stating(record("b", 8, 2), 3)]) == [:gap(5, 8)]
 }
 
 test "totals aren't compared across an overlap, but are after it" {

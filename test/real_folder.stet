@@ -1,11 +1,11 @@
-// Reads a long run and a large record from real folders, and checks that a link can't lead the
-// package out of one.
+// Reads a long run and a large record from real folders, and checks that a link to a record is an
+// overlap, and that a link can't lead the package out of its folder.
 
 import file_details
 import grants
 import io
 import json
-import resumepos { Segment }
+import resumepos { BadHistory, Segment }
 
 const record_count = 20_000
 
@@ -31,6 +31,18 @@ fn check_large_record(run: Path) {
   if history.samples_seen() != 640 { panic("the large record's total is wrong") }
 }
 
+fn check_link_to_record(run: Path) {
+  segment = Segment { first_step: 0, steps: 1, micro_batch: 1, accumulation: 1, workers: 1 }
+  io.save("{run}/1.checkpoint.json", json.encode(segment))
+  file_details.make_symlink("1.checkpoint.json", "{run}/latest.checkpoint.json")
+  _ = resumepos.read_history(grants.readable(run)) catch BadHistory(bad) {
+    if bad.problems == [:overlap("1.checkpoint.json", "latest.checkpoint.json")] { return }
+    fail bad
+  }
+
+  panic("a link to a record wasn't refused")
+}
+
 fn check_link_out(run: Path, outside: Path) {
   segment = Segment { first_step: 0, steps: 1, micro_batch: 1, accumulation: 1, workers: 1 }
   io.save(outside, json.encode(segment))
@@ -46,6 +58,7 @@ fn check_link_out(run: Path, outside: Path) {
 fn main() {
   io.with_temp_folder(run => check_long_run(run))
   io.with_temp_folder(run => check_large_record(run))
+  io.with_temp_folder(run => check_link_to_record(run))
   io.with_temp_folder(top => {
     io.make_folders("{top}/run")
     check_link_out("{top}/run", "{top}/outside.json")
