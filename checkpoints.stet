@@ -7,12 +7,13 @@ import system
 
 import ./history { History }
 import ./problem { BadHistory, Problem }
-import ./segment { Record, Segment }
+import ./segment { Count, Record, Segment }
 
 // Other files, such as weights and settings, can share the folder and are never opened.
 pub const record_suffix = ".checkpoint.json"
 
-pub fn read_history(folder: grants.Readable) -> History fails BadHistory | io.Error {
+pub fn read_history(folder: grants.Readable, resume_step: Count? = none) -> History
+    fails BadHistory | io.Error {
   claim never panics
 
   // The history has every record that was read, and no others.
@@ -23,7 +24,7 @@ pub fn read_history(folder: grants.Readable) -> History fails BadHistory | io.Er
   claim fails == (read_records failed or History.new failed)
   claim if fails BadHistory(bad) { not bad.problems.is_empty() }
 
-  History(read_records(folder))
+  History(read_records(folder), resume_step)
 }
 
 // Malformed records are listed on their own, since the steps that they cover would look like gaps.

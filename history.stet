@@ -15,7 +15,7 @@ pub type History {
   claim every at in 1..@totals.size { @totals[at - 1] <= @totals[at] }
 
 // Puts the records in order and adds them up. They may be given in any order.
-pub fn History.new(records: [Record]) -> History fails BadHistory {
+pub fn History.new(records: [Record], resume_step: Count? = none) -> History fails BadHistory {
   claim never panics
   claim succeeds == (follow_on(in_training_order(records)) and add_up(in_training_order(records)))
   claim if succeeds { is_permutation(result.records, records) }
@@ -24,6 +24,7 @@ pub fn History.new(records: [Record]) -> History fails BadHistory {
   // A refusal always says why.
   claim if fails BadHistory(bad) { not bad.problems.is_empty() }
 
+  _ = resume_step
   ordered = in_training_order(records)
   problems = step_problems(ordered) + total_problems(ordered)
   if not problems.is_empty() { fail BadHistory { problems } }

@@ -13,6 +13,8 @@ pub type Problem =
   | wrong_total(record: Text, recorded: Count, expected: Count)
   // With this record, the total no longer fits in an Int.
   | too_many_samples(record: Text)
+  // The record ends after the step that the caller resumes from.
+  | ends_after_step(record: Text, resume_step: Count)
 
 pub Problem is Shown {
   fn text(self) -> Text {
@@ -23,6 +25,8 @@ pub Problem is Shown {
       :wrong_total(record, recorded, expected) =>
         "{record} says {recorded} samples were seen, but its steps make it {expected}"
       :too_many_samples(record) => "{record} takes the total past {Int.max_value()} samples"
+      :ends_after_step(record, resume_step) =>
+        "{record} ends after step {resume_step}, where the run is to resume"
     }
   }
 }

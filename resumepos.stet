@@ -31,8 +31,8 @@ pub const record_suffix: Str = checkpoints.record_suffix
 
 // Reads the records that are directly in the folder, and checks them against each other. If they
 // don't add up to one history, this fails with a list of the problems.
-pub fn read_history(folder: grants.Readable) -> History fails BadHistory | io.Error
-    uses files.read {
+pub fn read_history(folder: grants.Readable, resume_step: Count? = none) -> History
+    fails BadHistory | io.Error uses files.read {
   // No file is opened but the folder's listed records, by any route.
   claim never uses files except [grants.Readable.list_names, grants.Readable.read]
   claim before grants.Readable.read(_, name, _) {
@@ -49,5 +49,5 @@ pub fn read_history(folder: grants.Readable) -> History fails BadHistory | io.Er
     any checkpoints.read_history(_) returned found { identical(result, found) }
   }
 
-  checkpoints.read_history(folder)
+  checkpoints.read_history(folder, resume_step)
 }

@@ -1,0 +1,88 @@
+// Tests the step that a caller says it resumes from, through the package's public names.
+
+import grants
+import resumepos { BadHistory, Count, FakeRun, History, Problem, Record, Schedule, Segment }
+
+with resumepos
+
+const a = Record {
+  name: "a.checkpoint.json",
+  segment: Segment { first_step: 0, steps: 100, micro_batch: 8, accumulation: 1, workers: 4 },
+}
+
+const b = Record {
+  name: "b.checkpoint.json",
+  segment: Segment { first_step: 100, steps: 50, micro_batch: 8, accumulation: 2, workers: 4 },
+}
+
+// Every case is tried both ways: from a folder that holds the records, and from a list of them.
+fn resume(records: [Record], step: Count?) -> History {
+  if each(true, false) { return History(records, step) }
+
+  run = FakeRun("run")
+  for record in records { run.save(record.name, record.segment) }
+  resumepos.read_history(grants.readable("run"), step)
+}
+
+fn problems(records: [Record], step: Count) -> List<Problem> {
+  _ = resume(records, step) catch BadHistory(e) { return e.problems }
+  []
+}
+
+test "records that end at the step give the same position as with no step" {
+  plan = Schedule { warmup_samples: 8000, total_samples: 100_000, decay: :linear }
+  place = resume([a, b], each(some(150), none)).position(plan, 5000)
+  expect place.samples_seen == 6400 and place.multiplier == 0.8
+  expect place.epoch == 1 and place.offset == 1400
+}
+
+test "a lost newest record is a gap up to the step" {
+  expect problems([a], 150) == [:gap(100, 150)]
+}
+
+test "with no step, a lost newest record can't be noticed" {
+  expect resume([a], none).samples_seen() == 3200
+}
+
+test "a folder with no records isn't a new run if the weights have been trained" {
+  expect problems([], 150) == [:gap(0, 150)]
+}
+
+test "no records and step 0 is a new run" { expect resume([], 0).samples_seen() == 0 }
+
+test "going back to older weights lists the record to move away" {
+  step = each(100, 120)
+  expect problems([a, b], step) == [:ends_after_step(b.name, step)]
+}
+
+test "every record that ends after the step is listed, in training order" {
+  step = each(99, 0)
+  expect problems(each([a, b], [b, a]), step)
+    == [:ends_after_step(a.name, step), :ends_after_step(b.name, step)]
+}
+
+test "a wrong total comes after the gap up to the step, and before a record that ends after it" {
+  records = [a, Record { ..b, segment: Segment { ..b.segment, samples_seen: 6000 } }]
+  wrong_total = Problem.wrong_total(b.name, 6000, 6400)
+  expect problems(records, 200) == [:gap(150, 200), wrong_total]
+  expect problems(records, 100) == [wrong_total, :ends_after_step(b.name, 100)]
+  expect problems(records, 150) == [wrong_total]
+}
+
+test "the gap up to the step comes after the earlier gaps" {
+  expect problems([b], 200) == [:gap(0, 100), :gap(150, 200)]
+}
+
+test "a malformed record is listed alone, whatever the step" {
+  run = FakeRun("run")
+  run.save(b.name, b.segment)
+  run.write(a.name, `{"first_step":0,`)
+  expect resumepos.read_history(grants.readable("run"), each(200, 150, 100)) fails BadHistory {
+    problems: [:malformed("a.checkpoint.json", _)],
+  }
+}
+
+test "a record that ends after the step is named in the failure's text" {
+  expect "{BadHistory { problems: problems([a, b], 120) }}"
+    == "b.checkpoint.json ends after step 120, where the run is to resume"
+}
