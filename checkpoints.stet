@@ -21,6 +21,13 @@ pub fn read_history(folder: grants.Readable, resume_step: Count? = none) -> Hist
     any read_records(_) returned records { is_permutation(result.records, records) }
   }
 
+  // The step does for a folder just what it does for a list of its records.
+  claim before History.new(records, step) { read_records returned records and step == resume_step }
+  claim if succeeds {
+    any History.new(_, _) returned found { identical(result, found) }
+  }
+
+  claim if succeeds and resume_step is some(step) { result.steps_done() == step }
   claim fails == (read_records failed or History.new failed)
   claim if fails BadHistory(bad) { not bad.problems.is_empty() }
 

@@ -17,9 +17,17 @@ pub type History {
 // Puts the records in order and adds them up. They may be given in any order.
 pub fn History.new(records: [Record], resume_step: Count? = none) -> History fails BadHistory {
   claim never panics
-  claim succeeds == (follow_on(in_training_order(records)) and add_up(in_training_order(records)))
+  claim succeeds
+    == (follow_on(in_training_order(records))
+      and add_up(in_training_order(records))
+      and if resume_step is some(step) { steps_in(records) == step })
+
+  claim if succeeds { result.records == in_training_order(records) }
   claim if succeeds { is_permutation(result.records, records) }
   claim if succeeds { result.samples_seen() == samples_in(records) }
+
+  // A history is never ahead of the caller's weights, or behind them.
+  claim if succeeds and resume_step is some(step) { result.steps_done() == step }
 
   // A refusal always says why.
   claim if fails BadHistory(bad) { not bad.problems.is_empty() }

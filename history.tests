@@ -153,7 +153,7 @@ test "the gaps and overlaps are those that comparing every step and pair finds" 
 }
 
 // A plain model of NOTES.md's rules. It looks back from each record at all the earlier ones.
-fn model_problems(ordered: [Record]) -> List<Problem> {
+fn model_problems(ordered: [Record], resume_step: Count? = none) -> List<Problem> {
   var in_steps = List<Problem>(), in_totals = List<Problem>(), afters = List<Int?>()
   for at, Record { name, segment } in ordered {
     reach = ordered[..at].map(earlier => model_end(earlier)).max() else 0
@@ -172,7 +172,11 @@ fn model_problems(ordered: [Record]) -> List<Problem> {
     afters.push(if segment.samples_seen is some(stated) { stated } else { due })
   }
 
-  in_steps + in_totals
+  step = resume_step else return in_steps + in_totals
+  furthest_end = ordered.map(each => model_end(each)).max() else 0
+  if furthest_end < step { in_steps.push(:gap(furthest_end, step)) }
+  too_late = ordered.filter(each => model_end(each) > step)
+  in_steps + in_totals + too_late.map(each => Problem.ends_after_step(each.name, step))
 }
 
 fn model_end(of: Record) -> Int { of.segment.first_step + of.segment.steps }
@@ -211,6 +215,13 @@ test "the problems are exactly those of a plain model, in its order" (sketches: 
 
   ordered = records.sorted_by(each => (each.segment.first_step, model_end(each)))
   expect problems(records) == model_problems(ordered)
+
+  // The steps that matter are those at and beside each record's end.
+  for edge in ordered.map(each => model_end(each)) + [0] {
+    for step in max(edge - 1, 0)..=edge + 1 {
+      expect problems(records, step) == model_problems(ordered, step)
+    }
+  }
 }
 
 // A stretch of training that goes on from one of the checkpoints so far, or from the run's start.
@@ -255,7 +266,7 @@ test "one wrong total is listed alone, however often the run went back" (attempt
   }
 }
 
-fn problems(records: [Record]) -> List<Problem> {
-  _ = History(records) catch e { return e.problems }
+fn problems(records: [Record], resume_step: Count? = none) -> List<Problem> {
+  _ = History(records, resume_step) catch e { return e.problems }
   []
 }

@@ -18,6 +18,15 @@ pub proof fn only_the_total_matters(
   }
 }
 
+// Giving the step never changes a position, and never lets through records that are refused
+// without it.
+pub proof fn the_step_only_refuses(records: [Record], resume_step: Count) {
+  claim if History(records) fails { History(records, resume_step) fails }
+  claim if History(records, resume_step) returns checked {
+    if History(records) returns plain { identical(checked, plain) }
+  }
+}
+
 // No step is counted twice or left out, and none is counted that the run hasn't reached.
 pub proof fn each_step_counts_once(history: History, step: Count) {
   claim records_with(history.records, step) == if step < history.steps_done() { 1 } else { 0 }

@@ -41,12 +41,16 @@ pub fn read_history(folder: grants.Readable, resume_step: Count? = none) -> Hist
     }
   }
 
+  // A history is never ahead of the caller's weights, or behind them.
+  claim if succeeds and resume_step is some(step) { result.steps_done() == step }
+
   // What's proved of checkpoints.read_history holds for this too.
   claim never panics
+  claim before checkpoints.read_history(_, step) { step == resume_step }
   claim fails == (checkpoints.read_history failed)
   claim if fails BadHistory(bad) { not bad.problems.is_empty() }
   claim if succeeds {
-    any checkpoints.read_history(_) returned found { identical(result, found) }
+    any checkpoints.read_history(_, _) returned found { identical(result, found) }
   }
 
   checkpoints.read_history(folder, resume_step)

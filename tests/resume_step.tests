@@ -86,3 +86,27 @@ test "a record that ends after the step is named in the failure's text" {
   expect "{BadHistory { problems: problems([a, b], 120) }}"
     == "b.checkpoint.json ends after step 120, where the run is to resume"
 }
+
+type Few = Int where 0 <= it <= 3
+data Stretch { steps: Few, extra_workers: Few, is_recorded: Bool }
+
+test "whichever records are lost, a run resumes where its weights are or not at all" (
+  stretches: List<Stretch>,
+) {
+  var run = FakeRun("run"), weights: List<(Count, Count)> = [(0, 0)]
+  for stretch in stretches {
+    run.resize(micro_batch: 1, accumulation: 1, workers: 1 + stretch.extra_workers)
+    if stretch.is_recorded { run.train(stretch.steps) } else { run.train_unrecorded(stretch.steps) }
+    weights.push((run.steps_done, run.samples_seen))
+  }
+
+  is_complete = stretches.all(stretch => stretch.is_recorded or stretch.steps == 0)
+  for (step, samples_seen) in weights {
+    history = resumepos.read_history(grants.readable("run"), step) catch BadHistory(_) {
+      expect not (is_complete and step == run.steps_done)
+      continue
+    }
+
+    expect history.samples_seen() == samples_seen
+  }
+}
