@@ -1,9 +1,7 @@
 # Notes
 
 ## Open questions about the spec
-- **Should a caller be able to say which step it resumes from?** Here it can't. So if the newest
-  record is lost, nothing shows it, and the position is that of the record before. A wrong folder
-  that exists looks like a new run.
+None.
 
 ## Rules that must always hold
 1. My total is the sum, over all segments, of steps × micro-batch × accumulation × workers.
@@ -13,6 +11,9 @@
 5. My resume offset is always smaller than my dataset.
 6. If my records contradict each other, I get a list of the problems and no position.
 7. The package reads the one folder that I hand it, and changes nothing.
+8. If I give my weights' step and get a history, it has exactly that many steps.
+9. Giving the step never changes a position, and never lets through records that are refused without
+   it.
 
 ## Other rules
 - A record is one JSON file for each segment, in README.md's format. It can have comments and
@@ -28,7 +29,10 @@
   gaps.
 - Only `samples_seen` can be left out or null. Any of a segment's six fields makes a record malformed
   if it's given twice, but a trainer's own field doesn't. `640.0` counts as a whole number.
-- Gaps and overlaps are listed first, and then totals, each in step order.
+- Gaps and overlaps are listed first, and then totals, each in step order. Records that end after
+  the resume step come last, in training order, even those that have no steps.
+- If no record reaches the resume step, the gap runs from the furthest end of any record, or from 0
+  if there are none. Giving the step takes no problem off the list.
 - Every record that overlaps another is named, but not every pair: each is listed with the earlier
   record that reaches furthest.
 - A record's stated total is checked against the total at its first step, which comes from the

@@ -14,14 +14,17 @@ in your program's limits. The package can read only the folder that you hand it.
 
 ```stet
 import grants
-import ml/resumepos { BadHistory, History, Schedule }
+import ml/resumepos { BadHistory, Count, History, Schedule }
 
 const schedule = Schedule { warmup_samples: 100_000, total_samples: 1_000_000, decay: :cosine }
 
-fn load_run() -> History { resumepos.read_history(grants.readable("runs/a")) }
+fn load_run(resume_step: Count) -> History {
+  resumepos.read_history(grants.readable("runs/a"), resume_step)
+}
 
 fn main() -> u8 {
-  history = load_run() catch BadHistory(bad) {
+  weights_step = 1500  // Take this from the weights that you load, and not from the records.
+  history = load_run(weights_step) catch BadHistory(bad) {
     for problem in bad.problems { Console.print("can't resume: {problem}") }
     return 1
   }
@@ -32,14 +35,18 @@ fn main() -> u8 {
 }
 ```
 
+`resume_step` is the number of optimizer steps that your weights have had, and the records have to
+end exactly there. It's optional, but without it a lost newest record or a wrong folder can't be
+noticed. Even with it, two runs that are equally long can't be told apart.
+
 demo/main.stet is a whole program, with a small run in demo/run. To try it from this folder:
 
     stet build demo/main.stet -o tmp/demo && tmp/demo
 
 | Call | What it gives |
 |-|-|
-| `read_history(folder)` | The folder's `History`. It fails with `BadHistory`, or with `io.Error` if the folder or a record can't be read. |
-| `History(records)` | The same, from a list of `Record { name, segment }` that you already have. |
+| `read_history(folder, resume_step)` | The folder's `History`. It fails with `BadHistory`, or with `io.Error` if the folder or a record can't be read. |
+| `History(records, resume_step)` | The same, from a list of `Record { name, segment }` that you already have. |
 | `history.position(schedule, dataset_size)` | `samples_seen`, `phase`, `multiplier`, `epoch` and `offset`. The last two count from 0. |
 | `history.samples_seen()`, `history.steps_done()` | The totals. The next segment's `first_step` is `steps_done()`. |
 | `history.records`, `history.totals` | The records in training order, and the samples seen after each. |
@@ -62,14 +69,16 @@ steps since the record before it, and `json.encode(segment)` writes one:
 `first_step` is how many steps came before the segment, so a run starts at 0. `samples_seen` is
 optional. It's the trainer's own total for the run at the end of the segment, and is checked against
 the package's. Other files are ignored. So are other fields, even if they hold the `NaN` or
-`Infinity` that Python writes. A folder with no records is a new run.
+`Infinity` that Python writes. A folder with no records is a new run, unless `resume_step` is
+above 0.
 
 | `BadHistory.problems` can hold | When |
 |-|-|
-| `:gap(first_step, end_step)` | No record covers those steps. `end_step` isn't one of them. |
+| `:gap(first_step, end_step)` | No record covers those steps. `end_step` isn't one of them. Records that stop short of `resume_step` leave a gap up to it. |
 | `:overlap(earlier, later)` | A record starts before another ends, as a copy of one does. |
 | `:wrong_total(record, recorded, expected)` | A record's `samples_seen` disagrees with the steps. |
 | `:too_many_samples(record)` | The total doesn't fit in an Int. |
+| `:ends_after_step(record, resume_step)` | A record ends after `resume_step`. To go back to older weights, move these away. |
 | `:malformed(record, reason)` | A file isn't a valid record. |
 
 ## Testing your resume logic
@@ -83,11 +92,10 @@ test "a resize keeps the count, and a lost record is noticed" with resumepos {
   run.train(100)
   run.resize(micro_batch: 8, accumulation: 2, workers: 4)
   run.train(50)
-  expect load_run().samples_seen() == 3300
+  expect load_run(150).samples_seen() == 3300
 
   run.train_unrecorded(20)
-  run.train(10)
-  expect load_run() fails BadHistory { problems: [:gap(150, 170)] }
+  expect load_run(170) fails BadHistory { problems: [:gap(150, 170)] }
 }
 ```
 
@@ -101,8 +109,8 @@ Reading a folder:
   Each holds what the JSON reader found in that whole file. No other file is opened, and
   nothing is written.
 - The package sets no limit on a record's name or size, or on how many there are. Reading fails
-  exactly when the disk or the JSON reader refuses something, or the records don't agree. Unless
-  it was the disk, at least one problem is listed.
+  exactly when the disk or the JSON reader refuses something, or the records don't agree with each
+  other or with `resume_step`. Unless it was the disk, at least one problem is listed.
 
 These stop at what the disk returns, and at what the JSON reader (`json.make_strict`, and then
 `json.decode_strict`) makes of it.
@@ -111,8 +119,13 @@ The records, once they've been read:
 - The total is the sum, over all segments, of steps × micro-batch × accumulation × workers.
 - The total never goes down from one record to the next.
 - Records are accepted exactly when, put in step order, they start at 0, each starts where the one
-  before it ends, every stated total is right and the total fits in an Int. In that order, a segment
-  with no steps goes before one that starts at the same step. A refusal lists at least one problem.
+  before it ends, every stated total is right, the total fits in an Int, and their steps add up to
+  `resume_step` if you give it. In that order, a segment with no steps goes before one that starts
+  at the same step. A refusal lists at least one problem.
+- If you give `resume_step` and get a history, from a folder or a list, it has exactly that many
+  steps.
+- Giving `resume_step` never changes the history, and so never a position. It never lets through
+  records that are refused without it.
 - Every step that's been done is in exactly one of a history's records.
 
 The position:
@@ -131,14 +144,15 @@ lasts and the disk's own code doesn't panic.
 ## What's checked at run time
 
 The values that your code passes in have to fit their types, and panic at your call if they don't.
-For example, a dataset can't be empty, and a schedule can't end before its warmup does.
+For example, a dataset can't be empty, `resume_step` can't be negative, and a schedule can't end
+before its warmup does.
 
 ## What's only tested
 
 - Which files count as valid records, such as that a missing batch size is never guessed at.
-- Which problems a refused history lists, and their order. Gaps, overlaps and wrong totals are
-  compared with a plain model. In runs that go back to older checkpoints, a right total is never
-  blamed.
+- Which problems a refused history lists, and their order. Gaps, overlaps, wrong totals and records
+  that end after `resume_step` are compared with a plain model. In runs that go back to older
+  checkpoints, a right total is never blamed.
 - The shapes of the curves, at small and large sizes, and that the clamp changes no cosine.
 - A failing disk, and a real one with 20,000 records, a record of 20 MB, a link to a record or a
   link out of the folder.

@@ -1,7 +1,7 @@
 // A run's records in the order that they were trained, and the samples seen after each.
 
 import ./position { Position, position_at }
-import ./problem { BadHistory, add_up, follow_on, step_problems, total_problems }
+import ./problem { BadHistory, add_up, follow_on, late_problems, step_problems, total_problems }
 import ./schedule { Schedule }
 import ./segment { Count, Positive, Record, samples_in, steps_in }
 
@@ -14,7 +14,8 @@ pub type History {
   claim every at, total in @totals { total == samples_in(@records[..at + 1]) }
   claim every at in 1..@totals.size { @totals[at - 1] <= @totals[at] }
 
-// Puts the records in order and adds them up. They may be given in any order.
+// Puts the records in order and adds them up. They may be given in any order. resume_step is how
+// many optimizer steps the caller's weights have had, and the records have to end exactly there.
 pub fn History.new(records: [Record], resume_step: Count? = none) -> History fails BadHistory {
   claim never panics
   claim succeeds
@@ -32,9 +33,10 @@ pub fn History.new(records: [Record], resume_step: Count? = none) -> History fai
   // A refusal always says why.
   claim if fails BadHistory(bad) { not bad.problems.is_empty() }
 
-  _ = resume_step
   ordered = in_training_order(records)
-  problems = step_problems(ordered) + total_problems(ordered)
+  var problems = step_problems(ordered, resume_step) + total_problems(ordered)
+  if resume_step is some(step) { problems += late_problems(ordered, step) }
+  proof if follow_on(ordered) { last_step_counts_all(ordered) }
   if not problems.is_empty() { fail BadHistory { problems } }
 
   var totals = List<Count>(), total: Count = 0

@@ -121,6 +121,23 @@ test "a total that's too large is listed once, with its record" {
   expect "{failure}" == "a takes the total past 9223372036854775807 samples"
 }
 
+test "the gap up to the resume step starts at the furthest end, and not at the last record's" {
+  records = [record("long", 0, 100), record("inner", 10, 5)]
+  expect problems(records, 150) == [:overlap("long", "inner"), :gap(100, 150)]
+}
+
+test "a resume step that's inside a gap doesn't list the gap twice" {
+  records = [record("a", 0, 5), record("b", 9, 0)]
+  expect problems(records, 7) == [:gap(5, 9), :ends_after_step("b", 7)]
+}
+
+test "the resume step can be as large as an Int" {
+  most = Int.max_value()
+  expect History([record("a", 0, most)], most).steps_done() == most
+  expect problems([record("a", 0, most)], most - 1) == [:ends_after_step("a", most - 1)]
+  expect problems([record("a", 0, most - 1)], most) == [:gap(most - 1, most)]
+}
+
 type Few = Int where 0 <= it <= 6
 
 test "the gaps and overlaps are those that comparing every step and pair finds" (

@@ -1,6 +1,6 @@
 // The reasons why a run's records don't add up to one position.
 
-import ./segment { Count, Record, samples_in }
+import ./segment { Count, Record, samples_in, steps_in }
 
 pub type Problem =
   // The file doesn't hold a valid segment.
@@ -37,14 +37,18 @@ pub BadHistory is Shown {
   fn text(self) -> Text { @problems.map(problem => "{problem}").join("; ") }
 }
 
-// Lists the gaps and overlaps in records that are in training order.
-pub fn step_problems(records: [Record]) -> List<Problem> {
-  claim result.is_empty() == follow_on(records)
+// Lists the gaps and overlaps in records that are in training order. The last is a gap up to the
+// resume step, if no record reaches it.
+pub fn step_problems(records: [Record], resume_step: Count?) -> List<Problem> {
+  claim result.is_empty()
+    == (follow_on(records) and if resume_step is some(step) { step <= steps_in(records) })
 
   // One long record can overlap several, so each is compared with the one that reaches furthest.
   var problems = List<Problem>(), covered: Count = 0, furthest = ""
   for at, record in records {
     invariant if problems.is_empty() { covered == start_due(records, at) }
+    invariant problems.is_empty() == follow_on(records[..at])
+    invariant if problems.is_empty() { covered == steps_in(records[..at]) }
 
     first_step = record.segment.first_step
     if first_step > covered { problems.push(:gap(covered, first_step)) }
@@ -55,7 +59,16 @@ pub fn step_problems(records: [Record]) -> List<Problem> {
     }
   }
 
+  if resume_step is some(step) and step > covered { problems.push(:gap(covered, step)) }
   problems
+}
+
+// Lists the records that end after the resume step, in the order that they're given.
+pub fn late_problems(records: [Record], resume_step: Count) -> List<Problem> {
+  claim result.is_empty() == every record in records { record.segment.end_step() <= resume_step }
+
+  late = records.filter(record => record.segment.end_step() > resume_step)
+  late.map(record => Problem.ends_after_step(record.name, resume_step))
 }
 
 // Lists the totals that are wrong or too large, in records that are in training order.

@@ -55,10 +55,16 @@ stet check
 stet test
 stet build src/main.stet --dev -o resume
 
-# README.md's sample record comes after the demo's first one.
+# The example resumes from step 1500, so a folder with no records isn't a new run.
 mkdir -p runs/a
+expect 1 "can't resume: no record covers steps 0 to 1499" ./resume
+
+# README.md's sample record comes after the demo's first one.
 sed -n 's/^    \({"first_step".*\)/\1/p' "$package/README.md" > runs/a/1500.checkpoint.json
 expect 1 "can't resume: no record covers steps 0 to 999" ./resume
 
 cp "$package/demo/run/1000.checkpoint.json" runs/a
 expect 0 "multiplier 0.9744380058222483, epoch 3, skip 42000" ./resume
+
+rm runs/a/1500.checkpoint.json
+expect 1 "can't resume: no record covers steps 1000 to 1499" ./resume

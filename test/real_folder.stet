@@ -20,6 +20,9 @@ fn check_long_run(run: Path) {
 
   history = resumepos.read_history(grants.readable(run))
   if history.samples_seen() != samples_seen { panic("the long run's total is wrong") }
+
+  resumed = resumepos.read_history(grants.readable(run), resume_step: 100 * record_count)
+  if resumed.totals != history.totals { panic("the step changed the long run's totals") }
 }
 
 fn check_large_record(run: Path) {
