@@ -1,6 +1,7 @@
 // Tests the package and its fake folder as a user would, through their public names.
 
 import grants
+import json
 import resumepos { BadHistory, FakeRun, History, Problem, Schedule, Segment }
 
 with resumepos
@@ -12,11 +13,33 @@ fn problems() -> List<Problem> {
   []
 }
 
+// Returns what's on the fake disk in the order that it was saved, even if it isn't one history.
+fn saved_segments() -> List<Segment> {
+  Fs.files.values().map(contents => json.decode<Segment>(contents))
+}
+
 test "a new run starts at the beginning" {
   _ = FakeRun("run")
   plan = Schedule { warmup_samples: 10, total_samples: 100, decay: :cosine }
   place = read_run().position(plan, 7)
   expect place.phase == :warmup and place.multiplier == 0.0 and place.offset == 0
+}
+
+test "a resize sets the batch size, down as well as up" {
+  var run = FakeRun("run")
+  run.resize(micro_batch: 8, accumulation: 2, workers: 4)
+  run.train(10)
+  run.resize(micro_batch: 4, accumulation: 1, workers: 2)
+  run.train(10)
+  expect read_run().totals == [640, 720]
+}
+
+test "a trained record states the run's total, lost segments included" {
+  var run = FakeRun("run")
+  run.train(100)
+  run.train_unrecorded(20)
+  run.train(10)
+  expect saved_segments().map(segment => segment.samples_seen) == [some(100), some(130)]
 }
 
 test "a lost record is a gap" {
@@ -82,6 +105,30 @@ test "any run of segments and resizes reads back as it was trained" (actions: Li
   history = read_run()
   expect history.totals.map(total => Int(total)) == totals
   expect history.steps_done() == run.steps_done
+}
+
+data Stretch { steps: u16, batch: (Factor, Factor, Factor), is_recorded: Bool }
+
+// This keeps its own count, since the fake's would agree with the fake's mistakes.
+test "each trained record holds just what was scripted" (stretches: List<Stretch>) {
+  var run = FakeRun("run"), expected = List<Segment>(), first_step = 0, samples_seen = 0
+  for stretch in stretches {
+    steps: Int = stretch.steps
+    (micro_batch, accumulation, workers) = stretch.batch
+    samples_seen += steps * micro_batch * accumulation * workers
+    run.resize(micro_batch, accumulation, workers)
+    if stretch.is_recorded {
+      run.train(steps)
+      expected.push(Segment { first_step, steps, micro_batch, accumulation, workers, samples_seen })
+    } else {
+      run.train_unrecorded(steps)
+    }
+
+    first_step += steps
+  }
+
+  expect saved_segments() == expected
+  expect run.steps_done == first_step and run.samples_seen == samples_seen
 }
 
 type Number = Int where 1 <= it <= 4
