@@ -14,10 +14,14 @@ None.
 8. If I give my weights' step and get a history, it has exactly that many steps.
 9. Giving the step never changes a position, and never lets through records that are refused without
    it.
+10. If I stop at any step and resume from the plan with the same loader, I reach the same epoch and
+    offset as if I'd never stopped.
+11. The workers' skips add up to the offset.
+12. `dataset_size` and `last_batch` never change a total, a phase or a multiplier.
 
 ## Other rules
 - A record is one JSON file for each segment, in README.md's format. It can have comments and
-  trailing commas, and `NaN` or `Infinity` in a trainer's own fields. In one of a segment's six
+  trailing commas, and `NaN` or `Infinity` in a trainer's own fields. In one of a segment's eight
   fields, those words make it malformed.
 - A segment can have no steps, and adds nothing.
 - A copy of a record, a link to one such as `latest.checkpoint.json`, and a record with no steps
@@ -27,8 +31,11 @@ None.
 - A folder that doesn't exist is an `io.Error`, and not a new run.
 - If any record is malformed, only the malformed ones are listed, since their steps would look like
   gaps.
-- Only `samples_seen` can be left out or null. Any of a segment's six fields makes a record malformed
-  if it's given twice, but a trainer's own field doesn't. `640.0` counts as a whole number.
+- Only `samples_seen`, `dataset_size` and `last_batch` can be left out or null. Any of a segment's
+  eight fields makes a record malformed if it's given twice, but a trainer's own field doesn't.
+  `640.0` counts as a whole number.
+- A record with no steps is passed over for the position, but its size and ending still have to be
+  valid.
 - Gaps and overlaps are listed first, and then totals, each in step order. Records that end after
   the resume step come last, in training order, even those that have no steps.
 - If no record reaches the resume step, the gap runs from the furthest end of any record, or from 0
@@ -42,6 +49,7 @@ None.
 - Where a total falls across a gap, only the gap is listed.
 - A link that leads out of the folder, or a folder that's named like a record, is an `io.Error`.
 - With a warmup, the multiplier for the very first step is 0.
-- Batches run on from one epoch into the next.
-- The offset counts samples of the whole dataset, and not of one worker's share. It assumes that the
-  dataset has had the same size throughout the run.
+- A record with no `last_batch` carries, whatever the records around it do.
+- The offset counts samples of the whole dataset, and not of one worker's share.
+- A plan's steps in this epoch don't stop at the end of the schedule.
+- The fake trainer panics if it trains while it drops and its batch is larger than its dataset.
