@@ -72,6 +72,19 @@ the package's. Other files are ignored. So are other fields, even if they hold t
 `Infinity` that Python writes. A folder with no records is a new run, unless `resume_step` is
 above 0.
 
+Two more fields say how the data was loaded, and each can be left out or null. A batch here is one
+step's samples: micro-batch × accumulation × workers.
+
+- `dataset_size` is a whole number from 1.
+- `last_batch` is the epoch's ending:
+  - `"carry"`, the default: the batch runs on into the next epoch.
+  - `"drop"`: whenever less than a batch is left of an epoch, before a step or after one, the rest is
+    skipped and the next epoch begins.
+  - `"pad"`: a short last batch is filled with repeats, and the next epoch begins at offset 0.
+
+A record that drops or pads has to state its size, and one that drops can't have a batch that's
+larger than its dataset.
+
 | `BadHistory.problems` can hold | When |
 |-|-|
 | `:gap(first_step, end_step)` | No record covers those steps. `end_step` isn't one of them. Records that stop short of `resume_step` leave a gap up to it. |

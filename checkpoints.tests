@@ -1,5 +1,7 @@
 import system { FakeDisk }
 
+import ./segment { LastBatch }
+
 with Fs, Disk, FileInfo, FileControl = FakeDisk.new()
 
 const first = `{"first_step":0,"steps":10,"micro_batch":8,"accumulation":2,"workers":4}`
@@ -121,6 +123,80 @@ test "fields that have only one meaning are accepted" {
 
   put("a.checkpoint.json", first.replace("}", ",{fields}}\n"))
   expect read_run().totals == [640]
+}
+
+// Saves a record of 3 steps of 30, with these fields as well.
+fn put_with(fields: Str) {
+  plain = `{"first_step":0,"steps":3,"micro_batch":5,"accumulation":3,"workers":2}`
+  put("a.checkpoint.json", plain.replace("}", ",{fields}}"))
+}
+
+test "a dataset's size and an epoch's ending are read" {
+  ending = each(LastBatch.all)
+  put_with("\"dataset_size\":{each("30", "30.0")},\"last_batch\":\"{ending.name}\"")
+  segment = read_run().records[0].segment
+  expect segment.dataset_size == 30 and segment.last_batch == ending
+}
+
+test "a size and an ending can each be left out or null" {
+  put_with(
+    each(
+      `"dataset_size":null,"last_batch":null`,
+      `"dataset_size":7`,
+      `"dataset_size":7,"last_batch":null`,
+      `"last_batch":"carry"`,
+      `"dataset_size":null,"last_batch":"carry"`,
+    )
+  )
+  expect read_run().totals == [90]
+}
+
+test "a size that isn't a whole number from 1, or is given twice, is malformed" {
+  twice = each(`100,"dataset_size":100`, `null,"dataset_size":100`, `100,"dataset_size":null`)
+  value = each("0", "-1", "1.5", "NaN", "Infinity", `"100"`, "true", "9223372036854775808", twice)
+  put_with("\"dataset_size\":{value}")
+  expect problems() is [:malformed("a.checkpoint.json", reason)] and reason.contains("dataset_size")
+}
+
+test "an ending that isn't one of the three words, or is given twice, is malformed" {
+  value = each(
+    `"keep"`,
+    `"Drop"`,
+    `""`,
+    "1",
+    "true",
+    "NaN",
+    `["drop"]`,
+    `{"drop":[]}`,
+    `{"drop":null}`,
+    `{"drop":{}}`,
+    `"drop","last_batch":"drop"`,
+    `null,"last_batch":"drop"`,
+  )
+
+  put_with("\"dataset_size\":100,\"last_batch\":{value}")
+  expect problems() is [:malformed("a.checkpoint.json", reason)] and reason.contains("last_batch")
+}
+
+test "a record that drops or pads has to state its size" {
+  put_with("{each("", `"dataset_size":null,`)}\"last_batch\":\"{each("drop", "pad")}\"")
+  expect problems() == [:malformed("a.checkpoint.json", "drops or pads, but has no dataset_size")]
+}
+
+const cant_drop = "drops, but its batch is larger than its dataset"
+
+test "only a record that drops needs a dataset as large as its batch" {
+  ending = each(LastBatch.all)
+  put_with("\"dataset_size\":29,\"last_batch\":\"{ending.name}\"")
+  expect problems()
+    == if ending == :drop { [:malformed("a.checkpoint.json", cant_drop)] } else { [] }
+}
+
+test "a batch that's too large to count is too large to drop, even with no steps" {
+  most = Int.max_value()
+  record = first.replace(`"steps":10`, "\"steps\":{each(0, 1)}").replace(":8", ":{most}")
+  put("a.checkpoint.json", record.replace("}", ",\"dataset_size\":{most},\"last_batch\":\"drop\"}"))
+  expect problems() == [:malformed("a.checkpoint.json", cant_drop)]
 }
 
 // Python's json.dump writes these words by default, as for a gradient that overflowed.

@@ -15,6 +15,7 @@ import ./segment
 
 pub type Count = segment.Count
 pub type Positive = segment.Positive
+pub type LastBatch = segment.LastBatch
 pub type Segment = segment.Segment
 pub type Record = segment.Record
 pub type History = history.History

@@ -5,6 +5,15 @@ import json { Json }
 pub type Count = Int where it >= 0
 pub type Positive = Int where it >= 1
 
+// What a loader does when less than a batch is left of an epoch.
+pub type LastBatch =
+  // The batch runs on into the next epoch.
+  | carry
+  // The rest is skipped, before a step or after one, and the next epoch begins.
+  | drop
+  // The batch is filled with repeats, and the next epoch begins at offset 0.
+  | pad
+
 pub data Segment {
   first_step: Count,  // how many optimizer steps came before this segment
   steps: Count,
@@ -12,7 +21,15 @@ pub data Segment {
   accumulation: Positive,
   workers: Positive,
   samples_seen: Count? = none,  // the trainer's own total for the run, at the end of this segment
-} where steps <= Int.max_value() - first_step, "ends past the largest step"
+  dataset_size: Positive? = none,  // none means the next size that's stated, or else the caller's
+  last_batch: LastBatch? = none,  // none means carry
+}
+  where steps <= Int.max_value() - first_step, "ends past the largest step",
+    dataset_size is not none or (last_batch else :carry) == :carry,
+    "drops or pads, but has no dataset_size",
+    last_batch != :drop
+      or holds_a_batch(dataset_size, batch_of(micro_batch, accumulation, workers)),
+    "drops, but its batch is larger than its dataset"
 
 pub Segment is Json
 
@@ -21,6 +38,20 @@ pub data Record { name: Text, segment: Segment }
 
 // Returns the first step that isn't part of the segment.
 pub fn Segment.end_step(self) -> Count { @first_step + @steps }
+
+// Returns the samples in one step, or none if that doesn't fit in an Int.
+pub fn batch_of(micro_batch: Positive, accumulation: Positive, workers: Positive) -> Positive? {
+  claim (result is none) == (micro_batch * accumulation * workers > Int.max_value())
+  claim if result is some(batch) { batch == micro_batch * accumulation * workers }
+
+  samples_per_worker = try micro_batch.checked_mul(accumulation)
+  try samples_per_worker.checked_mul(workers)
+}
+
+// A batch that's too large to count is larger than any dataset.
+pub fn holds_a_batch(dataset_size: Positive?, batch: Positive?) -> Bool {
+  dataset_size is some(size) and batch is some(samples) and samples <= size
+}
 
 // Adds the segment's samples to the total before it. Returns none if that doesn't fit in an Int.
 pub fn Segment.total_after(self, before: Count) -> Count? {
