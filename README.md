@@ -56,8 +56,12 @@ A `Schedule` rises in a line from 0 to 1 over `warmup_samples`. It then decays, 
 `:cosine`, to `final_multiplier` (0 unless you give one) at `total_samples`, and stays there.
 `total_samples` includes the warmup, so it can't be less than `warmup_samples`.
 
-Batches run on from one epoch into the next, so the offset doesn't suit a data loader that drops
-each epoch's last batch.
+The epoch and offset follow the records in training order, each with its own batch, dataset size and
+ending. Records with no steps are passed over, sizes included. A new size means a new shuffle, so when
+the size changes, between records or from the last record to yours, the next epoch begins at offset
+0. If the offset is already 0, nothing moves. Repeats count as samples seen, and skipped samples don't.
+
+A loader that trains on a short last batch isn't covered.
 
 ## Records
 
@@ -75,7 +79,8 @@ above 0.
 Two more fields say how the data was loaded, and each can be left out or null. A batch here is one
 step's samples: micro-batch × accumulation × workers.
 
-- `dataset_size` is a whole number from 1.
+- `dataset_size` is a whole number from 1. A record without one has the size of the next record
+  that states one, or else the size that you ask with.
 - `last_batch` is the epoch's ending:
   - `"carry"`, the default: the batch runs on into the next epoch.
   - `"drop"`: whenever less than a batch is left of an epoch, before a step or after one, the rest is
@@ -84,6 +89,9 @@ step's samples: micro-batch × accumulation × workers.
 
 A record that drops or pads has to state its size, and one that drops can't have a batch that's
 larger than its dataset.
+
+**Older records need both fields added if their loader dropped or padded.** Otherwise they're taken
+to have carried, and the position is wrong. They also need `dataset_size` if it has changed since.
 
 | `BadHistory.problems` can hold | When |
 |-|-|

@@ -1,18 +1,22 @@
 // A run's records in the order that they were trained, and the samples seen after each.
 
+import ./cursor { Cursor }
 import ./position { Position, position_at }
 import ./problem { BadHistory, add_up, follow_on, late_problems, step_problems, total_problems }
 import ./schedule { Schedule }
-import ./segment { Count, Positive, Record, samples_in, steps_in }
+import ./segment { Count, Positive, Record, all_carry, samples_in, steps_in }
 
 pub type History {
   pub readonly records: List<Record>,
   pub readonly totals: List<Count>,  // the samples seen by the end of each record
+  cursor: Cursor,
 }
   claim follow_on(@records) and add_up(@records)
   claim @totals.size == @records.size
   claim every at, total in @totals { total == samples_in(@records[..at + 1]) }
   claim every at in 1..@totals.size { @totals[at - 1] <= @totals[at] }
+
+pub History is Equal
 
 // Puts the records in order and adds them up. They may be given in any order. resume_step is how
 // many optimizer steps the caller's weights have had, and the records have to end exactly there.
@@ -39,15 +43,16 @@ pub fn History.new(records: [Record], resume_step: Count? = none) -> History fai
   proof if follow_on(ordered) { last_step_counts_all(ordered) }
   if not problems.is_empty() { fail BadHistory { problems } }
 
-  var totals = List<Count>(), total: Count = 0
+  var totals = List<Count>(), total: Count = 0, cursor = Cursor {}
   for at, record in ordered {
     invariant total == samples_in(ordered[..at])
 
     total = record.segment.total_after(total) else never
     totals.push(total)
+    cursor = cursor.after(record.segment)
   }
 
-  History { records: ordered, totals }
+  History { records: ordered, totals, cursor }
 }
 
 pub fn History.samples_seen(self) -> Count {
@@ -56,7 +61,7 @@ pub fn History.samples_seen(self) -> Count {
   if @totals.last() is some(total) { total } else { 0 }
 }
 
-// Returns where to resume.
+// Returns where to resume, with a dataset of this size.
 pub fn History.position(self, schedule: Schedule, dataset_size: Positive) -> Position {
   claim never panics
   claim result.samples_seen == samples_in(@records)
@@ -64,9 +69,14 @@ pub fn History.position(self, schedule: Schedule, dataset_size: Positive) -> Pos
   claim (result.phase == :finished) == (samples_in(@records) >= schedule.total_samples)
   claim identical(result.multiplier, schedule.multiplier_at(result.samples_seen))
   claim result.offset < dataset_size
-  claim result.epoch * dataset_size + result.offset == samples_in(@records)
 
-  position_at(@samples_seen(), schedule, dataset_size)
+  // If batches always ran on through the same data, resuming neither repeats a sample nor skips
+  // one.
+  claim if all_carry(@records, dataset_size) {
+    result.epoch * dataset_size + result.offset == samples_in(@records)
+  }
+
+  position_at(@samples_seen(), schedule, @cursor.place_in(dataset_size))
 }
 
 // Returns the number of optimizer steps so far, which is the first_step of the next segment.

@@ -1,30 +1,28 @@
 // Where a run stands: in its schedule, and in its data.
 
+import ./loader { Place }
 import ./schedule { Fraction, Phase, Schedule }
-import ./segment { Count, Positive }
+import ./segment { Count }
 
 pub data Position {
   samples_seen: Count,
   phase: Phase,
   multiplier: Fraction,
-  epoch: Count,   // how many whole passes over the data are done
+  epoch: Count,   // how many passes over the data have ended
   offset: Count,  // how many samples of the next pass to skip
 }
 
-// Returns the position after this many samples. It takes a total and not a history, so it can't
-// depend on how the training was split.
-pub fn position_at(samples_seen: Count, schedule: Schedule, dataset_size: Positive) -> Position {
+// Returns the position after this many samples. It takes a total and not a history, so the phase
+// and the multiplier can't depend on how the training was split, or on how the data was loaded.
+pub fn position_at(samples_seen: Count, schedule: Schedule, place: Place) -> Position {
   claim result.samples_seen == samples_seen
-  claim result.offset < dataset_size
-
-  // Resuming here neither repeats a sample nor skips one.
-  claim result.epoch * dataset_size + result.offset == samples_seen
+  claim result.epoch == place.epoch and result.offset == place.offset
 
   Position {
     samples_seen,
     phase: schedule.phase_at(samples_seen),
     multiplier: schedule.multiplier_at(samples_seen),
-    epoch: samples_seen / dataset_size,
-    offset: samples_seen % dataset_size,
+    epoch: place.epoch,
+    offset: place.offset,
   }
 }

@@ -1,16 +1,20 @@
 import ./history { History }
-import ./segment { Record, Segment }
+import ./segment { Positive, Record, Segment }
 
 const plan = Schedule { warmup_samples: 100, total_samples: 500, decay: :linear }
 
+fn position_after(seen: Count, schedule: Schedule, dataset_size: Positive) -> Position {
+  segment = Segment { first_step: 0, steps: seen, micro_batch: 1, accumulation: 1, workers: 1 }
+  History([Record { name: "a", segment }]).position(schedule, dataset_size)
+}
+
 test "the offset starts again with each epoch" {
-  places = [0, 99, 100, 250].map(seen => position_at(seen, plan, 100))
+  places = [0, 99, 100, 250].map(seen => position_after(seen, plan, 100))
   expect places.map(place => (place.epoch, place.offset)) == [(0, 0), (0, 99), (1, 0), (2, 50)]
 }
 
 fn phase_and_multiplier(seen: Count, schedule: Schedule) -> (Phase, F64) {
-  segment = Segment { first_step: 0, steps: seen, micro_batch: 1, accumulation: 1, workers: 1 }
-  place = History([Record { name: "a", segment }]).position(schedule, 80)
+  place = position_after(seen, schedule, 80)
   (place.phase, place.multiplier)
 }
 
@@ -28,7 +32,7 @@ test "a run is never in a phase that has no samples" {
 }
 
 test "a dataset of one sample always resumes at its start" {
-  place = position_at(Int.max_value(), plan, 1)
+  place = position_after(Int.max_value(), plan, 1)
   expect place.epoch == Int.max_value() and place.offset == 0
 }
 

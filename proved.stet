@@ -3,7 +3,7 @@
 import ./history { History, last_step_counts_all }
 import ./problem { follow_on }
 import ./schedule { Schedule }
-import ./segment { Count, Positive, Record, samples_in, steps_in }
+import ./segment { Count, Positive, Record, all_carry, samples_in, steps_in }
 
 pub proof fn only_the_total_matters(
   a: History,
@@ -14,7 +14,14 @@ pub proof fn only_the_total_matters(
   require samples_in(a.records) == samples_in(b.records)
 
   claim if a.position(plan, dataset_size) returns first {
-    if b.position(plan, dataset_size) returns second { identical(first, second) }
+    if b.position(plan, dataset_size) returns second {
+      first.samples_seen == second.samples_seen
+        and first.phase == second.phase
+        and identical(first.multiplier, second.multiplier)
+        and if all_carry(a.records, dataset_size) and all_carry(b.records, dataset_size) {
+          identical(first, second)
+        }
+    }
   }
 }
 

@@ -74,3 +74,11 @@ pub spec fn samples_in(records: [Record]) -> Int {
 }
 
 pub spec fn steps_in(records: [Record]) -> Int { records.sum(record => record.segment.steps) }
+
+// No record drops, pads or states a size other than this one.
+pub spec fn all_carry(records: [Record], dataset_size: Int) -> Bool {
+  every record in records {
+    record.segment.last_batch is none | some(:carry)
+      and if record.segment.dataset_size is some(stated) { stated == dataset_size }
+  }
+}

@@ -1,0 +1,200 @@
+// Tests the epoch and offset, through the package's public names.
+
+import resumepos { Count, History, LastBatch, Positive, Record, Schedule, Segment }
+
+const schedule = Schedule { warmup_samples: 80, total_samples: 1000, decay: :linear }
+
+// Returns a segment that's yet to be given its first step.
+fn steps_of(
+  steps: Count,
+  batch: Positive,
+  dataset_size: Positive? = none,
+  last_batch: LastBatch? = none,
+) -> Segment {
+  Segment {
+    first_step: 0,
+    steps,
+    micro_batch: batch,
+    accumulation: 1,
+    workers: 1,
+    dataset_size,
+    last_batch,
+  }
+}
+
+// Starts each segment where the one before it ends.
+fn history_of(segments: [Segment]) -> History {
+  var records = List<Record>(), first_step = 0
+  for at, segment in segments {
+    records.push(Record { name: "r{at}", segment: Segment { ..segment, first_step } })
+    first_step += segment.steps
+  }
+
+  History(records)
+}
+
+fn place(segments: [Segment], dataset_size: Positive) -> (Int, Int) {
+  position = history_of(segments).position(schedule, dataset_size)
+  (position.epoch, position.offset)
+}
+
+test "the same steps end at different places, by the epoch's ending" {
+  expect place([steps_of(1200, 4096, 50_000, :drop)], 50_000) == (100, 0)
+  expect place([steps_of(1200, 4096, 50_000, :pad)], 50_000) == (92, 16_384)
+  expect place([steps_of(1200, 4096, 50_000, :carry)], 50_000) == (98, 15_200)
+  expect place([steps_of(1200, 4096)], 50_000) == (98, 15_200)
+}
+
+test "repeats count as samples seen, and skipped samples don't" {
+  segment = each(steps_of(1200, 4096), steps_of(1200, 4096, 50_000, each(LastBatch.all)))
+  expect history_of([segment]).position(schedule, 50_000).samples_seen == 4_915_200
+}
+
+test "each record goes on with its own batch and ending" {
+  first = steps_of(2, 30, 100, :drop)
+  expect place([first], 100) == (0, 60)
+  expect place([first, steps_of(1, 45, 100, :drop)], 100) == (1, 45)
+  expect history_of([first, steps_of(1, 45, 100, :drop)]).samples_seen() == 105
+  expect place([first, steps_of(2, 45, 100, :drop)], 100) == (2, 0)
+  expect place([first, steps_of(1, 45, 100, :pad)], 100) == (1, 0)
+  expect place([first, steps_of(1, 45, 100, :carry)], 100) == (1, 5)
+  expect place([first, steps_of(1, 45, each(some(100), none))], 100) == (1, 5)
+}
+
+test "a new size begins a new epoch, unless one has just begun" {
+  first = steps_of(5, 30, 100, :carry)
+  expect place([first], 100) == (1, 50)
+  expect place([first], each(40, 200)) == (2, 0)
+  expect place([first, steps_of(3, 30, 40)], 40) == (4, 10)
+  expect place([steps_of(10, 30, 100, :carry)], 40) == (3, 0)
+}
+
+test "a record with no size has the next one that's stated by a record with steps" {
+  var segments: List<Segment> = [steps_of(5, 30), steps_of(1, 30, 100)]
+  if each(false, true) { segments.insert(1, steps_of(0, 30, 7)) }
+  expect place(segments, 100) == (1, 80)
+  expect place(segments, 200) == (2, 0)
+}
+
+test "a record with no steps drops nothing" {
+  expect place([steps_of(2, 30, 100), steps_of(0, 45, 100, :drop)], 100) == (0, 60)
+}
+
+test "a batch can be as large as the dataset, or larger if it isn't dropped" {
+  expect place([steps_of(3, 30, 30, :drop)], 30) == (3, 0)
+  expect place([steps_of(3, 30, 7, :pad)], 7) == (3, 0)
+  expect place([steps_of(3, 30, 7, :carry)], 7) == (12, 6)
+}
+
+test "a trillion steps are answered at once" {
+  expect place([steps_of(1_000_000_000_000, 3, 10, :drop)], 10) == (333_333_333_333, 3)
+  expect place([steps_of(1_000_000_000_000, 3, 10, :pad)], 10) == (250_000_000_000, 0)
+}
+
+test "steps, batches and datasets can be as large as an Int" {
+  (most, ending) = (Int.max_value(), each(LastBatch.all))
+  expect place([steps_of(most, 1, 1, ending)], each(1, most)) == (most, 0)
+  expect place([steps_of(1, most, most, ending)], most) == (1, 0)
+  expect place([steps_of(most - 1, 1, most, ending)], most) == (0, most - 1)
+  expect place([steps_of(most - 1, 1, most, ending), steps_of(1, 1)], 1) == (2, 0)
+  expect place([steps_of(1, 1, most), steps_of(1, most - 1, most, ending)], most) == (1, 0)
+}
+
+// A plain model of README.md's rules, which loads one sample at a time.
+type Model { epoch: Int = 0, offset: Int = 0 }
+
+fn Model.begin_epoch(edit self) {
+  @epoch += 1
+  @offset = 0
+}
+
+fn Model.step(edit self, batch: Int, size: Int, ending: LastBatch) {
+  if ending == :drop and size - @offset < batch { @begin_epoch() }
+  for _ in 0..batch {
+    @offset += 1
+    if @offset < size { continue }
+
+    @begin_epoch()
+    if ending == :pad { break }
+  }
+
+  if ending == :drop and size - @offset < batch { @begin_epoch() }
+}
+
+fn model_of(segments: [Segment], callers_size: Positive) -> Model {
+  trained = segments.filter(segment => segment.steps > 0)
+  sizes = List.filled_by(trained.size + 1, at => {
+    trained[at..].filter_map(later => later.dataset_size).first() else callers_size
+  })
+
+  var model = Model {}
+  for at, segment in trained {
+    batch = segment.micro_batch * segment.accumulation * segment.workers
+    for _ in 0..segment.steps { model.step(batch, sizes[at], segment.last_batch else :carry) }
+    if sizes[at + 1] != sizes[at] and model.offset != 0 { model.begin_epoch() }
+  }
+
+  model
+}
+
+// There are few sizes, so that one record often has the same as the next.
+table Dataset | size: Positive {
+  tiny        | 1
+  small       | 12
+  odd         | 29
+}
+
+type Few = Int where 0 <= it <= 7
+type Factor = Int where 1 <= it <= 3
+data Sketch { steps: Few, batch: (Factor, Factor, Factor), dataset: Dataset?, ending: LastBatch? }
+
+// A sketch that would be malformed with its ending is given none.
+fn Sketch.segment(self) -> Segment {
+  (micro_batch, accumulation, workers) = @batch
+  dataset_size = @dataset?.size
+  is_valid = match dataset_size {
+    some(size) => @ending != :drop or micro_batch * accumulation * workers <= size
+    none => @ending == :carry
+  }
+
+  last_batch = if is_valid { @ending } else { none }
+  Segment {
+    first_step: 0,
+    steps: @steps,
+    micro_batch,
+    accumulation,
+    workers,
+    dataset_size,
+    last_batch,
+  }
+}
+
+test "the epoch and offset are those of a loader that takes one sample at a time" (
+  sketches: List<Sketch>,
+) {
+  segments = sketches.map(sketch => sketch.segment())
+  for dataset in Dataset.all {
+    model = model_of(segments, dataset.size)
+    expect place(segments, dataset.size) == (model.epoch, model.offset)
+  }
+}
+
+test "a size and an ending change no total, phase or multiplier" (
+  sketches: List<Sketch>,
+  asked: Dataset,
+) {
+  segments = sketches.map(sketch => sketch.segment())
+  stated = history_of(segments)
+  plain =
+    history_of(segments.map(segment => Segment { ..segment, dataset_size: none, last_batch: none }))
+  expect stated.totals == plain.totals
+
+  (found, due) = (stated.position(schedule, asked.size), plain.position(schedule, asked.size))
+  expect found.samples_seen == due.samples_seen
+  expect found.phase == due.phase and found.multiplier == due.multiplier
+}
+
+test "two histories of the same records are equal" {
+  segments = [steps_of(2, 30, 100, :drop), steps_of(1, 45)]
+  expect history_of(segments) == history_of(segments)
+}
