@@ -120,6 +120,9 @@ test "a resize keeps the count, and a lost record is noticed" with resumepos {
 }
 ```
 
+`run.use_dataset(100, :drop)` gives the run a dataset size and an ending, which its records state from
+then on.
+
 `run.save(name, segment)` adds any record, and `run.write(name, contents)` any file. `run.train` never
 overwrites a record, so a second `FakeRun` in the same folder overlaps the first.
 

@@ -6,12 +6,15 @@ import system { FakeDisk }
 
 with Fs, Disk, FileInfo, FileControl = replaceable(FakeDisk.new())
 
-// A trainer that takes one sample a step until it's resized.
+// A trainer that takes one sample a step until it's resized. Its records state no dataset size or
+// ending until it's given them.
 pub type FakeRun {
   folder: Text,
   micro_batch: Positive = 1,
   accumulation: Positive = 1,
   workers: Positive = 1,
+  dataset_size: Positive? = none,
+  last_batch: LastBatch? = none,
   record_number: Count = 0,
   pub readonly steps_done: Count = 0,
   pub readonly samples_seen: Count = 0,  // includes the segments whose records were lost
@@ -28,6 +31,12 @@ pub fn FakeRun.resize(edit self, micro_batch: Positive, accumulation: Positive, 
   @micro_batch = micro_batch
   @accumulation = accumulation
   @workers = workers
+}
+
+// Sets the dataset's size and the epoch's ending, which every record states from now on.
+pub fn FakeRun.use_dataset(edit self, dataset_size: Positive, last_batch: LastBatch) {
+  @dataset_size = dataset_size
+  @last_batch = last_batch
 }
 
 // Trains a segment and saves its record. The first is 1.checkpoint.json, and so on. A name that's
@@ -63,5 +72,7 @@ fn FakeRun.advance(edit self, steps: Count) -> Segment {
     accumulation: @accumulation,
     workers: @workers,
     samples_seen: @samples_seen,
+    dataset_size: @dataset_size,
+    last_batch: @last_batch,
   }
 }

@@ -2,7 +2,7 @@
 
 import grants
 import json
-import resumepos { BadHistory, FakeRun, History, Problem, Schedule, Segment }
+import resumepos { BadHistory, FakeRun, History, LastBatch, Positive, Problem, Schedule, Segment }
 
 with resumepos
 
@@ -40,6 +40,46 @@ test "a trained record states the run's total, lost segments included" {
   run.train_unrecorded(20)
   run.train(10)
   expect saved_segments().map(segment => segment.samples_seen) == [some(100), some(130)]
+}
+
+test "a run's records state its size and ending from when it's given them" {
+  var run = FakeRun("run")
+  run.resize(micro_batch: 30, accumulation: 1, workers: 1)
+  run.train(2)
+  run.use_dataset(100, :drop)
+  run.train(2)
+  run.resize(micro_batch: 20, accumulation: 1, workers: 1)
+  run.train(1)
+
+  files = Fs.files.values()
+  expect files.map(file => file.contains(`"dataset_size"`)) == [false, true, true]
+  expect files.map(file => file.contains(`"last_batch"`)) == [false, true, true]
+
+  schedule = Schedule { warmup_samples: 10, total_samples: 1000, decay: :linear }
+  place = read_run().position(schedule, 100)
+  expect place.epoch == 1 and place.offset == 50 and place.samples_seen == 140
+}
+
+test "a size and an ending stay until others are given, even through a lost record" (
+  changes: List<((Positive, LastBatch)?, Bool)>,
+) {
+  var run = FakeRun("run"), expected = List<(Positive?, LastBatch?)>()
+  var latest: (Positive?, LastBatch?) = (none, none)
+  for (change, is_recorded) in changes {
+    if change is some((dataset_size, last_batch)) {
+      run.use_dataset(dataset_size, last_batch)
+      latest = (dataset_size, last_batch)
+    }
+
+    if is_recorded {
+      run.train(1)
+      expected.push(latest)
+    } else {
+      run.train_unrecorded(1)
+    }
+  }
+
+  expect saved_segments().map(segment => (segment.dataset_size, segment.last_batch)) == expected
 }
 
 test "a lost record is a gap" {
