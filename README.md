@@ -48,6 +48,7 @@ demo/main.stet is a whole program, with a small run in demo/run. To try it from 
 | `read_history(folder, resume_step)` | The folder's `History`. It fails with `BadHistory`, or with `io.Error` if the folder or a record can't be read. |
 | `History(records, resume_step)` | The same, from a list of `Record { name, segment }` that you already have. |
 | `history.position(schedule, dataset_size)` | `samples_seen`, `phase`, `multiplier`, `epoch` and `offset`. The last two count from 0. |
+| `history.plan(schedule, loader)` | A `Plan` for resuming with that loader. See below. |
 | `history.samples_seen()`, `history.steps_done()` | The totals. The next segment's `first_step` is `steps_done()`. |
 | `history.records`, `history.totals` | The records in training order, and the samples seen after each. |
 | `schedule.multiplier_at(samples_seen)` | What to multiply the peak learning rate by, as training goes on. |
@@ -62,6 +63,40 @@ the size changes, between records or from the last record to yours, the next epo
 0. If the offset is already 0, nothing moves. Repeats count as samples seen, and skipped samples don't.
 
 A loader that trains on a short last batch isn't covered.
+
+## A plan
+
+A plan says how to go on with the loader that you have now, which needn't be the one that you had.
+
+```stet
+import grants
+import ml/resumepos { Loader, Schedule }
+
+const schedule = Schedule { warmup_samples: 100_000, total_samples: 1_000_000, decay: :cosine }
+
+const loader = Loader {
+  dataset_size: 50_000,
+  last_batch: :drop,
+  micro_batch: 32,
+  accumulation: 4,
+  workers: 2,
+}
+
+fn main() {
+  history = resumepos.read_history(grants.readable("runs/a"), resume_step: 1500)
+  plan = history.plan(schedule, loader)
+  Console.print("epoch {plan.position.epoch} has {plan.steps_in_epoch} steps left")
+  for worker in 0..loader.workers { Console.print("worker {worker} skips {plan.skip_for(worker)}") }
+  Console.print("the schedule ends in {plan.steps_to_finish_schedule} steps")
+}
+```
+
+| In a plan | What it gives |
+|-|-|
+| `position` | The position at your first new step. It differs from `history.position` only if your loader drops and less than its batch is left. |
+| `skip_for(worker)` | How many samples of its own share that worker skips, which are those below the offset. Workers are numbered from 0 and are dealt the epoch in turn, so of three, worker 1 has samples 1, 4, 7 and so on. |
+| `steps_in_epoch` | How many steps will start in this epoch. |
+| `steps_to_finish_warmup`, `steps_to_finish_schedule` | The fewest steps that finish each, or 0 once it's done. |
 
 ## Records
 
@@ -169,7 +204,8 @@ lasts and the disk's own code doesn't panic.
 
 The values that your code passes in have to fit their types, and panic at your call if they don't.
 For example, a dataset can't be empty, `resume_step` can't be negative, and a schedule can't end
-before its warmup does.
+before its warmup does. A loader can't have a batch that's too large for an Int, or drop a batch
+that's larger than its dataset, and `skip_for` takes only a worker that the loader has.
 
 ## What's only tested
 

@@ -1,6 +1,8 @@
 // A run's records in the order that they were trained, and the samples seen after each.
 
 import ./cursor { Cursor }
+import ./loader { Loader }
+import ./plan { Plan, plan_at }
 import ./position { Position, position_at }
 import ./problem { BadHistory, add_up, follow_on, late_problems, step_problems, total_problems }
 import ./schedule { Schedule }
@@ -77,6 +79,11 @@ pub fn History.position(self, schedule: Schedule, dataset_size: Positive) -> Pos
   }
 
   position_at(@samples_seen(), schedule, @cursor.place_in(dataset_size))
+}
+
+// Returns how to resume with this loader.
+pub fn History.plan(self, schedule: Schedule, loader: Loader) -> Plan {
+  plan_at(@samples_seen(), schedule, @cursor.place_in(loader.dataset_size), loader)
 }
 
 // Returns the number of optimizer steps so far, which is the first_step of the next segment.

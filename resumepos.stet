@@ -8,6 +8,8 @@ import io
 
 import ./checkpoints
 import ./history
+import ./loader
+import ./plan
 import ./position
 import ./problem
 import ./schedule
@@ -26,6 +28,8 @@ pub type Decay = schedule.Decay
 pub type Phase = schedule.Phase
 pub type Schedule = schedule.Schedule
 pub type Position = position.Position
+pub type Loader = loader.Loader
+pub type Plan = plan.Plan
 
 // A file in the folder is a record if its name ends with this. It holds one Segment, as JSON.
 pub const record_suffix: Str = checkpoints.record_suffix

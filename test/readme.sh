@@ -25,7 +25,7 @@ expect() {
 }
 
 # An example that's added to README.md has to be added here too.
-expect 0 2 grep -c '^```stet$' README.md
+expect 0 3 grep -c '^```stet$' README.md
 
 stet build demo/main.stet --dev -o "$work/demo"
 expect 0 "192000 samples seen in 1500 steps
@@ -41,7 +41,7 @@ stet add "$package" ml/resumepos 2>&1 | tee "$work/added"
 expect 0 '`may use files.read`' grep -oE '`may [^`]*`|trust' "$work/added"
 
 example 1 > src/main.stet
-example 2 > src/main.tests
+example 3 > src/main.tests
 
 # Without the grant it's refused, which shows that grants are being checked.
 if refusal=$(stet check 2>&1); then
@@ -65,6 +65,13 @@ expect 1 "can't resume: no record covers steps 0 to 999" ./resume
 
 cp "$package/demo/run/1000.checkpoint.json" runs/a
 expect 0 "multiplier 0.9744380058222483, epoch 3, skip 42000" ./resume
+
+example 2 > src/plan.stet
+stet build src/plan.stet --dev -o plan
+expect 0 "epoch 3 has 31 steps left
+worker 0 skips 21000
+worker 1 skips 21000
+the schedule ends in 3157 steps" ./plan
 
 rm runs/a/1500.checkpoint.json
 expect 1 "can't resume: no record covers steps 1000 to 1499" ./resume

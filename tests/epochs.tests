@@ -1,37 +1,10 @@
 // Tests the epoch and offset, through the package's public names.
 
-import resumepos { Count, History, LastBatch, Positive, Record, Schedule, Segment }
+import resumepos { LastBatch, Positive, Schedule, Segment }
+
+import ./runs { Dataset, Sketch, history_of, model_of, steps_of }
 
 const schedule = Schedule { warmup_samples: 80, total_samples: 1000, decay: :linear }
-
-// Returns a segment that's yet to be given its first step.
-fn steps_of(
-  steps: Count,
-  batch: Positive,
-  dataset_size: Positive? = none,
-  last_batch: LastBatch? = none,
-) -> Segment {
-  Segment {
-    first_step: 0,
-    steps,
-    micro_batch: batch,
-    accumulation: 1,
-    workers: 1,
-    dataset_size,
-    last_batch,
-  }
-}
-
-// Starts each segment where the one before it ends.
-fn history_of(segments: [Segment]) -> History {
-  var records = List<Record>(), first_step = 0
-  for at, segment in segments {
-    records.push(Record { name: "r{at}", segment: Segment { ..segment, first_step } })
-    first_step += segment.steps
-  }
-
-  History(records)
-}
 
 fn place(segments: [Segment], dataset_size: Positive) -> (Int, Int) {
   position = history_of(segments).position(schedule, dataset_size)
@@ -98,75 +71,6 @@ test "steps, batches and datasets can be as large as an Int" {
   expect place([steps_of(most - 1, 1, most, ending)], most) == (0, most - 1)
   expect place([steps_of(most - 1, 1, most, ending), steps_of(1, 1)], 1) == (2, 0)
   expect place([steps_of(1, 1, most), steps_of(1, most - 1, most, ending)], most) == (1, 0)
-}
-
-// A plain model of README.md's rules, which loads one sample at a time.
-type Model { epoch: Int = 0, offset: Int = 0 }
-
-fn Model.begin_epoch(edit self) {
-  @epoch += 1
-  @offset = 0
-}
-
-fn Model.step(edit self, batch: Int, size: Int, ending: LastBatch) {
-  if ending == :drop and size - @offset < batch { @begin_epoch() }
-  for _ in 0..batch {
-    @offset += 1
-    if @offset < size { continue }
-
-    @begin_epoch()
-    if ending == :pad { break }
-  }
-
-  if ending == :drop and size - @offset < batch { @begin_epoch() }
-}
-
-fn model_of(segments: [Segment], callers_size: Positive) -> Model {
-  trained = segments.filter(segment => segment.steps > 0)
-  sizes = List.filled_by(trained.size + 1, at => {
-    trained[at..].filter_map(later => later.dataset_size).first() else callers_size
-  })
-
-  var model = Model {}
-  for at, segment in trained {
-    batch = segment.micro_batch * segment.accumulation * segment.workers
-    for _ in 0..segment.steps { model.step(batch, sizes[at], segment.last_batch else :carry) }
-    if sizes[at + 1] != sizes[at] and model.offset != 0 { model.begin_epoch() }
-  }
-
-  model
-}
-
-// There are few sizes, so that one record often has the same as the next.
-table Dataset | size: Positive {
-  tiny        | 1
-  small       | 12
-  odd         | 29
-}
-
-type Few = Int where 0 <= it <= 7
-type Factor = Int where 1 <= it <= 3
-data Sketch { steps: Few, batch: (Factor, Factor, Factor), dataset: Dataset?, ending: LastBatch? }
-
-// A sketch that would be malformed with its ending is given none.
-fn Sketch.segment(self) -> Segment {
-  (micro_batch, accumulation, workers) = @batch
-  dataset_size = @dataset?.size
-  is_valid = match dataset_size {
-    some(size) => @ending != :drop or micro_batch * accumulation * workers <= size
-    none => @ending == :carry
-  }
-
-  last_batch = if is_valid { @ending } else { none }
-  Segment {
-    first_step: 0,
-    steps: @steps,
-    micro_batch,
-    accumulation,
-    workers,
-    dataset_size,
-    last_batch,
-  }
 }
 
 test "the epoch and offset are those of a loader that takes one sample at a time" (
