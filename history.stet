@@ -1,6 +1,7 @@
 // A run's records in the order that they were trained, and the samples seen after each.
 
 import ./cursor { Cursor }
+import ./epochs { spot_after }
 import ./loader { Loader }
 import ./plan { Plan, plan_at }
 import ./position { Position, position_at }
@@ -17,6 +18,7 @@ pub type History {
   claim @totals.size == @records.size
   claim every at, total in @totals { total == samples_in(@records[..at + 1]) }
   claim every at in 1..@totals.size { @totals[at - 1] <= @totals[at] }
+  claim @cursor.follows(@records) and @cursor.is_within(samples_in(@records))
 
 pub History is Equal
 
@@ -32,6 +34,7 @@ pub fn History.new(records: [Record], resume_step: Count? = none) -> History fai
   claim if succeeds { result.records == in_training_order(records) }
   claim if succeeds { is_permutation(result.records, records) }
   claim if succeeds { result.samples_seen() == samples_in(records) }
+  claim if succeeds { result.cursor == Cursor(result.records) }
 
   // A history is never ahead of the caller's weights, or behind them.
   claim if succeeds and resume_step is some(step) { result.steps_done() == step }
@@ -45,15 +48,15 @@ pub fn History.new(records: [Record], resume_step: Count? = none) -> History fai
   proof if follow_on(ordered) { last_step_counts_all(ordered) }
   if not problems.is_empty() { fail BadHistory { problems } }
 
-  var totals = List<Count>(), total: Count = 0, cursor = Cursor {}
+  var totals = List<Count>(), total: Count = 0
   for at, record in ordered {
     invariant total == samples_in(ordered[..at])
 
     total = record.segment.total_after(total) else never
     totals.push(total)
-    cursor = cursor.after(record.segment)
   }
 
+  cursor = Cursor(ordered)
   History { records: ordered, totals, cursor }
 }
 
@@ -71,6 +74,7 @@ pub fn History.position(self, schedule: Schedule, dataset_size: Positive) -> Pos
   claim (result.phase == :finished) == (samples_in(@records) >= schedule.total_samples)
   claim identical(result.multiplier, schedule.multiplier_at(result.samples_seen))
   claim result.offset < dataset_size
+  claim result.spot() == spot_after(@records, dataset_size)
 
   // If batches always ran on through the same data, resuming neither repeats a sample nor skips
   // one.
@@ -78,6 +82,7 @@ pub fn History.position(self, schedule: Schedule, dataset_size: Positive) -> Pos
     result.epoch * dataset_size + result.offset == samples_in(@records)
   }
 
+  proof if all_carry(@records, dataset_size) { epochs.carried_records(@records, dataset_size) }
   position_at(@samples_seen(), schedule, @cursor.place_in(dataset_size))
 }
 

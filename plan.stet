@@ -16,6 +16,7 @@ pub data Plan {
 // Returns the plan for a run that has seen this many samples, and stopped at this place.
 pub fn plan_at(samples_seen: Count, schedule: Schedule, stopped: Place, loader: Loader) -> Plan {
   require stopped.offset < loader.dataset_size
+  proved require stopped.epoch + stopped.offset <= samples_seen
 
   // A loader that drops can move on to the next epoch before it takes any step.
   start = loader.advance(stopped, steps: 0)

@@ -1,5 +1,6 @@
 // Where a run stands: in its schedule, and in its data.
 
+import ./epochs { Spot }
 import ./loader { Place }
 import ./schedule { Fraction, Phase, Schedule }
 import ./segment { Count }
@@ -26,3 +27,5 @@ pub fn position_at(samples_seen: Count, schedule: Schedule, place: Place) -> Pos
     offset: place.offset,
   }
 }
+
+internal spec fn Position.spot(self) -> Spot { Spot { epoch: @epoch, offset: @offset } }
