@@ -162,3 +162,16 @@ pub proof fn carried_records(records: [Record], size: Positive) {
     )
   }
 }
+
+pub proof fn ends_in_dataset(records: [Record], next_size: Positive) {
+  spec end = spot_after(records, next_size)
+  claim 0 <= end.epoch and 0 <= end.offset < next_size
+
+  if records.last() is some(last) {
+    spec earlier = records[..records.size - 1]
+    spec size = last.segment.dataset_size else next_size
+    ends_in_dataset(earlier, next_size)
+    ends_in_dataset(earlier, size)
+    stays_in_range(feed_of(last.segment, size), spot_after(earlier, size), last.segment.steps)
+  }
+}

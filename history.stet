@@ -1,9 +1,11 @@
 // A run's records in the order that they were trained, and the samples seen after each.
 
+import cost
+
 import ./cursor { Cursor }
 import ./epochs { spot_after }
 import ./loader { Loader }
-import ./plan { Plan, plan_at }
+import ./plan { Plan, is_fewest, plan_at }
 import ./position { Position, position_at }
 import ./problem { BadHistory, add_up, follow_on, late_problems, step_problems, total_problems }
 import ./schedule { Schedule }
@@ -69,6 +71,7 @@ pub fn History.samples_seen(self) -> Count {
 // Returns where to resume, with a dataset of this size.
 pub fn History.position(self, schedule: Schedule, dataset_size: Positive) -> Position {
   claim never panics
+  claim cost.steps() <= 100
   claim result.samples_seen == samples_in(@records)
   claim (result.phase == :warmup) == (samples_in(@records) < schedule.warmup_samples)
   claim (result.phase == :finished) == (samples_in(@records) >= schedule.total_samples)
@@ -88,6 +91,24 @@ pub fn History.position(self, schedule: Schedule, dataset_size: Positive) -> Pos
 
 // Returns how to resume with this loader.
 pub fn History.plan(self, schedule: Schedule, loader: Loader) -> Plan {
+  claim never panics
+  claim cost.steps() <= 100
+
+  // The position is the history's own, unless the loader drops what's left of the epoch.
+  spec feed = loader.feed()
+  spec seen = samples_in(@records)
+  claim result.position.spot() == feed.settled(spot_after(@records, loader.dataset_size))
+  claim result.position.offset < loader.dataset_size
+  claim result.position.samples_seen == seen
+  claim result.position.phase == @position(schedule, loader.dataset_size).phase
+  claim identical(result.position.multiplier, schedule.multiplier_at(result.position.samples_seen))
+
+  claim result.workers == loader.workers
+  claim result.steps_in_epoch >= 1
+    and feed.fills_epoch(result.position.offset, result.steps_in_epoch)
+  claim is_fewest(result.steps_to_finish_warmup, feed.batch, schedule.warmup_samples - seen)
+  claim is_fewest(result.steps_to_finish_schedule, feed.batch, schedule.total_samples - seen)
+
   plan_at(@samples_seen(), schedule, @cursor.place_in(loader.dataset_size), loader)
 }
 

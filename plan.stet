@@ -17,6 +17,9 @@ pub data Plan {
 pub fn plan_at(samples_seen: Count, schedule: Schedule, stopped: Place, loader: Loader) -> Plan {
   require stopped.offset < loader.dataset_size
   proved require stopped.epoch + stopped.offset <= samples_seen
+  claim never panics
+  claim result.position.spot() == loader.feed().settled(stopped.spot())
+  claim loader.feed().fills_epoch(result.position.offset, result.steps_in_epoch)
 
   // A loader that drops can move on to the next epoch before it takes any step.
   start = loader.advance(stopped, steps: 0)
@@ -30,14 +33,57 @@ pub fn plan_at(samples_seen: Count, schedule: Schedule, stopped: Place, loader: 
 }
 
 fn steps_to_reach(goal: Count, samples_seen: Count, batch: Positive) -> Count {
+  claim is_fewest(result, batch, goal - samples_seen)
+
   if samples_seen >= goal { 0 } else { (goal - samples_seen).ceil_div(batch) }
+}
+
+// This many steps take in the samples that are needed, and one step fewer wouldn't.
+pub spec fn is_fewest(steps: Int, batch: Int, needed: Int) -> Bool {
+  if needed <= 0 { steps == 0 } else { (steps - 1) * batch < needed <= steps * batch }
 }
 
 // Returns how many samples of its own share a worker skips. Workers are numbered from 0 and are
 // dealt the epoch in turn, so of three, worker 1 has samples 1, 4, 7 and so on.
 pub fn Plan.skip_for(self, worker: Count) -> Count {
   require worker < @workers, "the loader has no such worker"
+  claim never panics
+  claim result == dealt_to(worker, @workers, @position.offset)
 
+  proof dealt_in_rounds(worker, @workers, @position.offset)
   (rounds, left_over) = (@position.offset / @workers, @position.offset % @workers)
   if worker < left_over { rounds + 1 } else { rounds }
+}
+
+// Counts a worker's samples below the offset.
+pub spec fn dealt_to(worker: Int, workers: Positive, offset: Int) -> Int {
+  range_list(0, offset).count(sample => sample % workers == worker)
+}
+
+proof fn dealt_in_rounds(worker: Int, workers: Positive, offset: Int) {
+  require 0 <= worker < workers, offset >= 0
+  claim dealt_to(worker, workers, offset)
+    == offset / workers + if worker < offset % workers { 1 } else { 0 }
+
+  if offset > 0 {
+    dealt_in_rounds(worker, workers, offset - 1)
+    spec (rounds, last) = ((offset - 1) / workers, (offset - 1) % workers)
+    if last + 1 < workers {
+      division_is_unique(offset, workers, rounds, last + 1)
+    } else {
+      division_is_unique(offset, workers, rounds + 1, 0)
+    }
+  }
+}
+
+// Each sample below the offset is dealt to just one worker.
+pub proof fn all_are_dealt(workers: Positive, offset: Count, counted: Int) {
+  require 0 <= counted <= workers
+  claim range_list(0, counted).sum(worker => dealt_to(worker, workers, offset))
+    == offset / workers * counted + min(counted, offset % workers)
+
+  if counted > 0 {
+    all_are_dealt(workers, offset, counted - 1)
+    dealt_in_rounds(counted - 1, workers, offset)
+  }
 }

@@ -1,20 +1,23 @@
 // Rules about whole histories. This file is only here for its proofs.
 
+import ./epochs { feed_of, spot_after }
 import ./history { History, last_step_counts_all }
+import ./loader { Loader }
+import ./plan { Plan, all_are_dealt, dealt_to }
 import ./problem { follow_on }
 import ./schedule { Schedule }
-import ./segment { Count, Positive, Record, all_carry, samples_in, steps_in }
+import ./segment { Count, Positive, Record, Segment, all_carry, samples_in, steps_in }
 
 pub proof fn only_the_total_matters(
   a: History,
   b: History,
-  plan: Schedule,
+  schedule: Schedule,
   dataset_size: Positive,
 ) {
   require samples_in(a.records) == samples_in(b.records)
 
-  claim if a.position(plan, dataset_size) returns first {
-    if b.position(plan, dataset_size) returns second {
+  claim if a.position(schedule, dataset_size) returns first {
+    if b.position(schedule, dataset_size) returns second {
       first.samples_seen == second.samples_seen
         and first.phase == second.phase
         and identical(first.multiplier, second.multiplier)
@@ -22,6 +25,167 @@ pub proof fn only_the_total_matters(
           identical(first, second)
         }
     }
+  }
+}
+
+// A dataset's size and an epoch's ending never change a total, a phase or a multiplier.
+pub proof fn loading_never_moves_the_schedule(
+  a: History,
+  b: History,
+  schedule: Schedule,
+  dataset_size: Positive,
+) {
+  require a.records.size == b.records.size
+  require every at, record in a.records { same_training(record.segment, b.records[at].segment) }
+
+  claim a.totals == b.totals
+  claim if a.position(schedule, dataset_size) returns first {
+    if b.position(schedule, dataset_size) returns second {
+      first.samples_seen == second.samples_seen
+        and first.phase == second.phase
+        and identical(first.multiplier, second.multiplier)
+    }
+  }
+
+  prove every size in 0..=a.records.size {
+    samples_in(a.records[..size]) == samples_in(b.records[..size])
+  } by {
+    same_samples(a.records, b.records, size)
+  }
+
+  same_samples(a.records, b.records, a.records.size)
+}
+
+spec fn same_training(a: Segment, b: Segment) -> Bool {
+  (a.steps, a.micro_batch, a.accumulation, a.workers)
+    == (b.steps, b.micro_batch, b.accumulation, b.workers)
+}
+
+proof fn same_samples(a: [Record], b: [Record], size: Int) {
+  require 0 <= size <= a.size, a.size == b.size
+  require every at, record in a { same_training(record.segment, b[at].segment) }
+  claim samples_in(a[..size]) == samples_in(b[..size])
+
+  if size > 0 { same_samples(a, b, size - 1) }
+}
+
+// Two runs are the same up to their last records, which this loader trained. One stopped early. If
+// it takes the rest of the steps from its plan, it ends where the other did.
+pub proof fn stopping_changes_nothing(
+  stopped: History,
+  unbroken: History,
+  earlier: [Record],
+  part: Record,
+  whole: Record,
+  schedule: Schedule,
+  loader: Loader,
+) {
+  require stopped.records == earlier + [part], unbroken.records == earlier + [whole]
+  require was_trained_by(part, loader), was_trained_by(whole, loader)
+  require part.segment.steps <= whole.segment.steps, whole.segment.steps > 0
+
+  claim loader.feed().stepped(
+    stopped.plan(schedule, loader).position.spot(),
+    whole.segment.steps - part.segment.steps,
+  ) == unbroken.position(schedule, loader.dataset_size).spot()
+
+  goes_on(earlier, part, loader)
+  goes_on(earlier, whole, loader)
+  epochs.steps_add(
+    loader.feed(),
+    spot_after(earlier, loader.dataset_size),
+    part.segment.steps,
+    whole.segment.steps - part.segment.steps,
+  )
+}
+
+// The record that it then writes gives the same position too.
+pub proof fn resuming_changes_nothing(
+  resumed: History,
+  unbroken: History,
+  earlier: [Record],
+  part: Record,
+  rest: Record,
+  whole: Record,
+  schedule: Schedule,
+  loader: Loader,
+) {
+  require resumed.records == earlier + [part] + [rest], unbroken.records == earlier + [whole]
+  require was_trained_by(part, loader), was_trained_by(rest, loader), was_trained_by(whole, loader)
+  require part.segment.steps + rest.segment.steps == whole.segment.steps
+
+  claim resumed.position(schedule, loader.dataset_size).spot()
+    == unbroken.position(schedule, loader.dataset_size).spot()
+
+  goes_on(earlier, part, loader)
+  goes_on(earlier + [part], rest, loader)
+  goes_on(earlier, whole, loader)
+  epochs.steps_add(
+    loader.feed(),
+    spot_after(earlier, loader.dataset_size),
+    part.segment.steps,
+    rest.segment.steps,
+  )
+}
+
+spec fn was_trained_by(record: Record, loader: Loader) -> Bool {
+  feed_of(record.segment, record.segment.dataset_size else loader.dataset_size) == loader.feed()
+}
+
+proof fn goes_on(earlier: [Record], record: Record, loader: Loader) {
+  require was_trained_by(record, loader)
+
+  spec feed = loader.feed()
+  spec from = spot_after(earlier, loader.dataset_size)
+  claim feed.can_start(from)
+  claim spot_after(earlier + [record], loader.dataset_size)
+    == if record.segment.steps == 0 { from } else { feed.stepped(from, record.segment.steps) }
+  claim feed.settled(spot_after(earlier + [record], loader.dataset_size))
+    == feed.stepped(from, record.segment.steps)
+
+  epochs.ends_in_dataset(earlier, loader.dataset_size)
+  prove loader.batch() >= 1
+  prove (earlier + [record])[..earlier.size] == earlier
+  epochs.stays_in_range(feed, from, record.segment.steps)
+}
+
+// Between them, the workers skip every sample below the offset, and no others.
+pub proof fn skips_add_up(plan: Plan, skips: [Count]) {
+  require skips.size == plan.workers
+  require every worker, skip in skips { skip == plan.skip_for(worker) }
+  claim skips.sum() == plan.position.offset
+
+  all_are_dealt(plan.workers, plan.position.offset, plan.workers)
+  prove skips == range_list(0, plan.workers)
+    .map(worker => dealt_to(worker, plan.workers, plan.position.offset))
+}
+
+// A plan counts just the steps that start in its epoch.
+pub proof fn steps_start_in_the_epoch(
+  history: History,
+  schedule: Schedule,
+  loader: Loader,
+  taken: Count,
+) {
+  claim if history.plan(schedule, loader) returns plan {
+    (loader.feed().stepped(plan.position.spot(), taken).epoch == plan.position.epoch)
+      == (taken < plan.steps_in_epoch)
+  }
+
+  spec plan = history.plan(schedule, loader)
+  spec (feed, from) = (loader.feed(), plan.position.spot())
+  prove loader.batch() >= 1
+  if taken < plan.steps_in_epoch {
+    epochs.within_epoch(feed, from, taken)
+  } else {
+    epochs.to_next_epoch(feed, from, plan.steps_in_epoch)
+    epochs.stays_in_range(feed, from, plan.steps_in_epoch)
+    epochs.steps_add(feed, from, plan.steps_in_epoch, taken - plan.steps_in_epoch)
+    epochs.stays_in_range(
+      feed,
+      feed.stepped(from, plan.steps_in_epoch),
+      taken - plan.steps_in_epoch,
+    )
   }
 }
 
