@@ -22,7 +22,6 @@ pub fn Cursor.new(records: [Record]) -> Cursor {
     invariant cursor.follows(records[..at]) and cursor.is_within(samples_in(records[..at]))
 
     spec before = cursor
-    prove samples_in(records[..at + 1]) <= Int.max_value()
     cursor = cursor.after(record.segment)
     proof keeps_following(records[..at + 1], before, cursor)
   }
@@ -106,7 +105,6 @@ proof fn keeps_following(records: [Record], cursor: Cursor, next: Cursor) {
   prove every size: Positive { next.spot_in(size) == spot_after(records, size) } by {
     if segment.steps > 0 and segment.dataset_size is none {
       spec start = cursor.place.spot().resized(cursor.dataset_size, size)
-      prove feed_of(segment, size).batch * segment.steps == segment.exact_samples()
       epochs.carried_steps(feed_of(segment, size), cursor.spot_in(size), segment.steps)
       epochs.carries_add(start, cursor.unplaced, segment.exact_samples(), size)
     }

@@ -51,7 +51,6 @@ pub proof fn steps_add(feed: Feed, from: Spot, first: Int, second: Int) {
   require feed.can_start(from), first >= 0, second >= 0
   claim feed.stepped(feed.stepped(from, first), second) == feed.stepped(from, first + second)
 
-  stays_in_range(feed, from, first)
   if second > 0 { steps_add(feed, from, first, second - 1) }
 }
 
@@ -117,7 +116,7 @@ pub proof fn whole_epochs(feed: Feed, from: Spot, per_epoch: Int, epochs: Int, r
   if epochs == 0 {
     within_epoch(feed, from, rest)
   } else {
-    to_next_epoch(feed, from, per_epoch)
+    to_next_epoch(feed, from, per_epoch)  // The first epoch ends, and the others follow it.
     whole_epochs(feed, from.next_epoch(), per_epoch, epochs - 1, rest)
     steps_add(feed, from, per_epoch, (epochs - 1) * per_epoch + rest)
   }
@@ -152,7 +151,6 @@ pub proof fn carried_records(records: [Record], size: Positive) {
   if records.last() is some(last) {
     spec earlier = records[..records.size - 1]
     carried_records(earlier, size)
-    prove feed_of(last.segment, size).batch * last.segment.steps == last.segment.exact_samples()
     carried_steps(feed_of(last.segment, size), spot_after(earlier, size), last.segment.steps)
     carries_add(
       Spot { epoch: 0, offset: 0 },

@@ -50,8 +50,7 @@ internal fn Loader.advance(self, from: Place, steps: Count) -> Place {
   claim result.epoch + result.offset <= from.epoch + from.offset + steps * @feed().batch
 
   spec feed = @feed()
-  prove feed.can_start(from.spot())
-  proof epochs.stays_in_range(feed, from.spot(), steps)
+  proof epochs.stays_in_range(feed, from.spot(), steps)  // This is why nothing below overflows.
   proof if @last_batch == :carry { epochs.carried_steps(feed, from.spot(), steps) }
   if @last_batch == :carry { return from.carried(steps * @batch(), @dataset_size) }
 

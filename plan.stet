@@ -65,15 +65,7 @@ proof fn dealt_in_rounds(worker: Int, workers: Positive, offset: Int) {
   claim dealt_to(worker, workers, offset)
     == offset / workers + if worker < offset % workers { 1 } else { 0 }
 
-  if offset > 0 {
-    dealt_in_rounds(worker, workers, offset - 1)
-    spec (rounds, last) = ((offset - 1) / workers, (offset - 1) % workers)
-    if last + 1 < workers {
-      division_is_unique(offset, workers, rounds, last + 1)
-    } else {
-      division_is_unique(offset, workers, rounds + 1, 0)
-    }
-  }
+  if offset > 0 { dealt_in_rounds(worker, workers, offset - 1) }
 }
 
 // Each sample below the offset is dealt to just one worker.

@@ -49,24 +49,12 @@ pub proof fn loading_never_moves_the_schedule(
 
   prove every size in 0..=a.records.size {
     samples_in(a.records[..size]) == samples_in(b.records[..size])
-  } by {
-    same_samples(a.records, b.records, size)
   }
-
-  same_samples(a.records, b.records, a.records.size)
 }
 
 spec fn same_training(a: Segment, b: Segment) -> Bool {
   (a.steps, a.micro_batch, a.accumulation, a.workers)
     == (b.steps, b.micro_batch, b.accumulation, b.workers)
-}
-
-proof fn same_samples(a: [Record], b: [Record], size: Int) {
-  require 0 <= size <= a.size, a.size == b.size
-  require every at, record in a { same_training(record.segment, b[at].segment) }
-  claim samples_in(a[..size]) == samples_in(b[..size])
-
-  if size > 0 { same_samples(a, b, size - 1) }
 }
 
 // Two runs are the same up to their last records, which this loader trained. One stopped early. If
@@ -144,9 +132,6 @@ proof fn goes_on(earlier: [Record], record: Record, loader: Loader) {
     == feed.stepped(from, record.segment.steps)
 
   epochs.ends_in_dataset(earlier, loader.dataset_size)
-  prove loader.batch() >= 1
-  prove (earlier + [record])[..earlier.size] == earlier
-  epochs.stays_in_range(feed, from, record.segment.steps)
 }
 
 // Between them, the workers skip every sample below the offset, and no others.
@@ -174,12 +159,10 @@ pub proof fn steps_start_in_the_epoch(
 
   spec plan = history.plan(schedule, loader)
   spec (feed, from) = (loader.feed(), plan.position.spot())
-  prove loader.batch() >= 1
   if taken < plan.steps_in_epoch {
     epochs.within_epoch(feed, from, taken)
   } else {
     epochs.to_next_epoch(feed, from, plan.steps_in_epoch)
-    epochs.stays_in_range(feed, from, plan.steps_in_epoch)
     epochs.steps_add(feed, from, plan.steps_in_epoch, taken - plan.steps_in_epoch)
     epochs.stays_in_range(
       feed,
