@@ -58,9 +58,10 @@ A `Schedule` rises in a line from 0 to 1 over `warmup_samples`. It then decays, 
 `total_samples` includes the warmup, so it can't be less than `warmup_samples`.
 
 The epoch and offset follow the records in training order, each with its own batch, dataset size and
-ending. Records with no steps are passed over, sizes included. A new size means a new shuffle, so when
-the size changes, between records or from the last record to yours, the next epoch begins at offset
-0. If the offset is already 0, nothing moves. Repeats count as samples seen, and skipped samples don't.
+ending. Records with no steps are passed over, sizes included. A new size means a new shuffle, so
+when the size changes, between records or from the last record to yours, the next epoch begins at
+offset 0. If the offset is already 0, nothing moves. Repeats count as samples seen, and skipped
+samples don't.
 
 A loader that trains on a short last batch isn't covered.
 
@@ -155,8 +156,8 @@ test "a resize keeps the count, and a lost record is noticed" with resumepos {
 }
 ```
 
-`run.use_dataset(100, :drop)` gives the run a dataset size and an ending, which its records state from
-then on.
+`run.use_dataset(100, :drop)` gives the run a dataset size and an ending, which its records state
+from then on.
 
 `run.save(name, segment)` adds any record, and `run.write(name, contents)` any file. `run.train` never
 overwrites a record, so a second `FakeRun` in the same folder overlaps the first.
@@ -188,17 +189,33 @@ The records, once they've been read:
 - Every step that's been done is in exactly one of a history's records.
 
 The position:
-- Two histories with the same total have the same position, multiplier included, however they were
-  split.
-- The offset is smaller than the dataset, and epoch × dataset size + offset is the total.
+- Two histories with the same total have the same phase and multiplier, however they were split.
+  `dataset_size` and `last_batch` never change a total, a phase or a multiplier.
+- The epoch and offset are those that taking the records' steps one at a time leads to, by the rules
+  above as epochs.stet states them. The offset is smaller than the dataset.
+- If no record drops, pads or states a size other than yours, epoch × dataset size + offset is the
+  total, and two such histories with the same total have the same position.
 - The phase is `:warmup` while the total is below `warmup_samples`, `:finished` once it has reached
   `total_samples`, and `:decay` in between.
 - The multiplier is between 0 and 1, in every phase and for both decays. It's never below
   `final_multiplier` after the warmup, and equals it from `total_samples` on. For a cosine decay,
   the range rests on clamping the cosine to -1 to 1, and on a proof that it's never NaN.
 
-`read_history`, `History(records)`, `position` and `multiplier_at` never panic, as long as memory
-lasts and the disk's own code doesn't panic.
+The plan:
+- Its position is the history's, or the start of the next epoch if your loader drops and less than
+  its batch is left. The offset is smaller than the dataset.
+- If you stop at any step and take the rest from the plan with the same loader, you reach the same
+  epoch and offset as if you'd never stopped. Once you've recorded those steps, `position` says so
+  too.
+- Each worker skips exactly its own samples below the offset, and the skips add up to the offset.
+- `steps_in_epoch` counts exactly the steps that start in this epoch, and is at least 1. The other
+  two counts are the fewest steps that finish the warmup and the schedule.
+
+`position` and `plan` do a bounded amount of work, however many records, steps or epochs there are.
+
+`read_history`, `History(records)`, `position`, `plan`, `skip_for` and `multiplier_at` never panic,
+as long as memory lasts, the disk's own code doesn't panic, and you pass values that are allowed
+below.
 
 ## What's checked at run time
 
@@ -210,6 +227,9 @@ that's larger than its dataset, and `skip_for` takes only a worker that the load
 ## What's only tested
 
 - Which files count as valid records, such as that a missing batch size is never guessed at.
+- Which loaders are refused.
+- That the rules in epochs.stet match a loader that takes one sample at a time.
+- That a history of a trillion steps is built at once.
 - Which problems a refused history lists, and their order. Gaps, overlaps, wrong totals and records
   that end after `resume_step` are compared with a plain model. In runs that go back to older
   checkpoints, a right total is never blamed.

@@ -22,6 +22,7 @@ pub type History {
   claim every at in 1..@totals.size { @totals[at - 1] <= @totals[at] }
   claim @cursor.follows(@records) and @cursor.is_within(samples_in(@records))
 
+// Without this, the private field would stop users from comparing histories.
 pub History is Equal
 
 // Puts the records in order and adds them up. They may be given in any order. resume_step is how
