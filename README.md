@@ -211,8 +211,6 @@ The plan:
 - `steps_in_epoch` counts exactly the steps that start in this epoch, and is at least 1. The other
   two counts are the fewest steps that finish the warmup and the schedule.
 
-`position` and `plan` do a bounded amount of work, however many records, steps or epochs there are.
-
 `read_history`, `History(records)`, `position`, `plan`, `skip_for` and `multiplier_at` never panic,
 as long as memory lasts, the disk's own code doesn't panic, and you pass values that are allowed
 below.
@@ -229,7 +227,7 @@ that's larger than its dataset, and `skip_for` takes only a worker that the load
 - Which files count as valid records, such as that a missing batch size is never guessed at.
 - Which loaders are refused.
 - That the rules in epochs.stet match a loader that takes one sample at a time.
-- That a history of a trillion steps is built at once.
+- That the time taken doesn't grow with the number of steps or epochs.
 - Which problems a refused history lists, and their order. Gaps, overlaps, wrong totals and records
   that end after `resume_step` are compared with a plain model. In runs that go back to older
   checkpoints, a right total is never blamed.

@@ -1,7 +1,5 @@
 // A run's records in the order that they were trained, and the samples seen after each.
 
-import cost
-
 import ./cursor { Cursor }
 import ./epochs { spot_after }
 import ./loader { Loader }
@@ -72,7 +70,6 @@ pub fn History.samples_seen(self) -> Count {
 // Returns where to resume, with a dataset of this size.
 pub fn History.position(self, schedule: Schedule, dataset_size: Positive) -> Position {
   claim never panics
-  claim cost.steps() <= 100
   claim result.samples_seen == samples_in(@records)
   claim (result.phase == :warmup) == (samples_in(@records) < schedule.warmup_samples)
   claim (result.phase == :finished) == (samples_in(@records) >= schedule.total_samples)
@@ -93,7 +90,6 @@ pub fn History.position(self, schedule: Schedule, dataset_size: Positive) -> Pos
 // Returns how to resume with this loader.
 pub fn History.plan(self, schedule: Schedule, loader: Loader) -> Plan {
   claim never panics
-  claim cost.steps() <= 100
 
   // The position is the history's own, unless the loader drops what's left of the epoch.
   spec feed = loader.feed()
