@@ -1,7 +1,10 @@
 # Notes
 
 ## Open questions about the spec
-None.
+- What if `latest.checkpoint.json` is valid, but repeats no record in the folder? The ticket says to
+  leave it out because it only repeats one, and has no case where it doesn't. Leaving it out then
+  would hide a contradiction (rule 6), or lose steps that only it records (rule 1). So it's read like
+  any other record: it counts if it fits, and is named in a problem if it doesn't.
 
 ## Rules that must always hold
 1. My total is the sum, over all segments, of steps × micro-batch × accumulation × workers.
@@ -18,14 +21,19 @@ None.
     offset as if I'd never stopped.
 11. The workers' skips add up to the offset.
 12. `dataset_size` and `last_batch` never change a total, a phase or a multiplier.
+13. Adding `latest.checkpoint.json` as a copy of one of my folder's valid records never changes a
+    history, a position, a plan or a list of problems.
+14. If my folder has no `latest.checkpoint.json`, none of its records is left out.
 
 ## Other rules
 - A record is one JSON file for each segment, in README.md's format. It can have comments and
   trailing commas, and `NaN` or `Infinity` in a trainer's own fields. In one of a segment's eight
   fields, those words make it malformed.
 - A segment can have no steps, and adds nothing.
-- A copy of a record, a link to one such as `latest.checkpoint.json`, and a record with no steps
-  inside another are overlaps.
+- A copy of a record or a link to one is an overlap, unless it's a folder's
+  `latest.checkpoint.json`. So is a record with no steps inside another.
+- `latest.checkpoint.json` repeats a record if all eight of a segment's fields are the same. A null
+  is the same as a field that's left out, but a stated value isn't, even `"carry"`.
 - Hidden files aren't skipped, so the `._1.checkpoint.json` that macOS leaves on some disks is
   malformed.
 - A folder that doesn't exist is an `io.Error`, and not a new run.
