@@ -46,7 +46,7 @@ demo/main.stet is a whole program, with a small run in demo/run. To try it from 
 | Call | What it gives |
 |-|-|
 | `read_history(folder, resume_step)` | The folder's `History`. It fails with `BadHistory`, or with `io.Error` if the folder or a record can't be read. |
-| `History(records, resume_step)` | The same, from a list of `Record { name, segment }` that you already have. |
+| `History(records, resume_step)` | The same, from a list of `Record { name, segment }` that you already have, whatever their names. |
 | `history.position(schedule, dataset_size)` | `samples_seen`, `phase`, `multiplier`, `epoch` and `offset`. The last two count from 0. |
 | `history.plan(schedule, loader)` | A `Plan` for resuming with that loader. See below. |
 | `history.samples_seen()`, `history.steps_done()` | The totals. The next segment's `first_step` is `steps_done()`. |
@@ -111,6 +111,12 @@ optional. It's the trainer's own total for the run at the end of the segment, an
 the package's. Other files are ignored. So are other fields, even if they hold the `NaN` or
 `Infinity` that Python writes. A folder with no records is a new run, unless `resume_step` is
 above 0.
+
+A trainer can keep `latest.checkpoint.json` in the folder, as a copy of any of its records or a link
+to one. That file is left out if it repeats a record, whatever its spacing, the order of its fields
+and the trainer's own fields. If it repeats none, it's a record like any other, so its steps aren't
+lost and a contradiction is listed. It always has to be readable and valid. Only that exact name is
+special, and only in a folder: `History(records)` leaves nothing out.
 
 Two more fields say how the data was loaded, and each can be left out or null. A batch here is one
 step's samples: micro-batch × accumulation × workers.

@@ -12,17 +12,23 @@ import ./segment { Count, Record, Segment }
 // Other files, such as weights and settings, can share the folder and are never opened.
 pub const record_suffix = ".checkpoint.json"
 
+// Trainers refresh this file at each save, as a copy of a record or a link to one.
+const latest_name = "latest.checkpoint.json"
+
 pub fn read_history(folder: grants.Readable, resume_step: Count? = none) -> History
     fails BadHistory | io.Error {
   claim never panics
 
-  // The history has every record that was read, and no others.
+  // The history has every record that was read but a repeat in the latest file, and no others.
   claim if succeeds {
-    any read_records(_) returned records { is_permutation(result.records, records) }
+    any read_records(_) returned records { is_permutation(result.records, without_repeat(records)) }
   }
 
-  // The step does for a folder just what it does for a list of its records.
-  claim before History.new(records, step) { read_records returned records and step == resume_step }
+  // The step does for a folder just what it does for a list of those records.
+  claim before History.new(kept, step) {
+    step == resume_step and any read_records(_) returned records { kept == without_repeat(records) }
+  }
+
   claim if succeeds {
     any History.new(_, _) returned found { identical(result, found) }
   }
@@ -31,7 +37,18 @@ pub fn read_history(folder: grants.Readable, resume_step: Count? = none) -> Hist
   claim fails == (read_records failed or History.new failed)
   claim if fails BadHistory(bad) { not bad.problems.is_empty() }
 
-  History(read_records(folder), resume_step)
+  History(without_repeat(read_records(folder)), resume_step)
+}
+
+// Leaves out the latest file if it repeats another record. If it doesn't, it either contradicts the
+// others or is the only record of its steps, and leaving it out would give a wrong position.
+fn without_repeat(records: [Record]) -> List<Record> {
+  records.filter(record => not is_repeat(record, records))
+}
+
+fn is_repeat(record: Record, records: [Record]) -> Bool {
+  record.name == latest_name
+    and records.any(other => other.name != latest_name and other.segment == record.segment)
 }
 
 // Malformed records are listed on their own, since the steps that they cover would look like gaps.

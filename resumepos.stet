@@ -35,7 +35,8 @@ pub type Plan = plan.Plan
 pub const record_suffix: Str = checkpoints.record_suffix
 
 // Reads the records that are directly in the folder, and checks them against each other. If they
-// don't add up to one history, this fails with a list of the problems.
+// don't add up to one history, this fails with a list of the problems. latest.checkpoint.json is
+// left out if it repeats another record.
 //
 // resume_step is how many optimizer steps the caller's weights have had, and the records have to
 // end exactly there. Without it, a lost newest record or a wrong folder can't be noticed.

@@ -1,5 +1,5 @@
 // Reads a long run and a large record from real folders, and checks that a link to a record is an
-// overlap, and that a link can't lead the package out of its folder.
+// overlap unless it's the latest file, and that a link can't lead the package out of its folder.
 
 import file_details
 import grants
@@ -23,6 +23,11 @@ fn check_long_run(run: Path) {
 
   resumed = resumepos.read_history(grants.readable(run), resume_step: 100 * record_count)
   if resumed.totals != history.totals { panic("the step changed the long run's totals") }
+
+  io.save("{run}/latest.checkpoint.json", io.read("{run}/{record_count - 1}.checkpoint.json"))
+  if resumepos.read_history(grants.readable(run)) != history {
+    panic("the latest file changed the long run")
+  }
 }
 
 fn check_large_record(run: Path) {
@@ -37,9 +42,16 @@ fn check_large_record(run: Path) {
 fn check_link_to_record(run: Path) {
   segment = Segment { first_step: 0, steps: 1, micro_batch: 1, accumulation: 1, workers: 1 }
   io.save("{run}/1.checkpoint.json", json.encode(segment))
+  history = resumepos.read_history(grants.readable(run))
+
   file_details.make_symlink("1.checkpoint.json", "{run}/latest.checkpoint.json")
+  if resumepos.read_history(grants.readable(run)) != history {
+    panic("the latest link changed the history")
+  }
+
+  file_details.make_symlink("1.checkpoint.json", "{run}/newest.checkpoint.json")
   _ = resumepos.read_history(grants.readable(run)) catch BadHistory(bad) {
-    if bad.problems == [:overlap("1.checkpoint.json", "latest.checkpoint.json")] { return }
+    if bad.problems == [:overlap("1.checkpoint.json", "newest.checkpoint.json")] { return }
     fail bad
   }
 

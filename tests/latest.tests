@@ -1,0 +1,193 @@
+// Tests a folder's latest.checkpoint.json, through the package's public names.
+
+import file_details
+import grants
+import io
+import json
+import resumepos { BadHistory, Count, FakeRun, History, Problem, Record, Schedule, Segment }
+
+with resumepos
+
+const latest = "latest.checkpoint.json"
+
+const first = Record {
+  name: "1.checkpoint.json",
+  segment: Segment { first_step: 0, steps: 100, micro_batch: 32, accumulation: 1, workers: 1 },
+}
+
+const second = Record {
+  name: "2.checkpoint.json",
+  segment: Segment { first_step: 100, steps: 50, micro_batch: 64, accumulation: 1, workers: 1 },
+}
+
+fn as_latest(segment: Segment) -> Record { Record { name: latest, segment } }
+
+fn save(records: [Record]) {
+  run = FakeRun("run")
+  for record in records { run.save(record.name, record.segment) }
+}
+
+fn read_run(step: Count? = none) -> History { resumepos.read_history(grants.readable("run"), step) }
+
+fn problems(step: Count? = none) -> List<Problem> {
+  _ = read_run(step) catch BadHistory(e) { return e.problems }
+  []
+}
+
+fn expect_both_records_alone() {
+  history = read_run(each(some(150), none))
+  expect history.records == [first, second]
+  expect history.totals == [3200, 6400] and history.steps_done() == 150
+
+  schedule = Schedule { warmup_samples: 8000, total_samples: 100_000, decay: :linear }
+  place = history.position(schedule, 1000)
+  expect place.epoch == 6 and place.offset == 400
+}
+
+test "a copy of the newest record or of an older one is left out" {
+  save([first, second, as_latest(each(second, first).segment)])
+  expect_both_records_alone()
+}
+
+test "a link to a record is left out" {
+  save([first, second])
+  file_details.make_symlink("2.checkpoint.json", "run/latest.checkpoint.json")
+  expect_both_records_alone()
+}
+
+test "spacing, the order of fields, nulls and a trainer's own fields make no difference" {
+  save([first, second])
+  contents = """
+    \{
+      "saved_at": "09:30",
+      "workers": 1, "accumulation": 1, "micro_batch": 64,{each("", ` "samples_seen": null,`)}
+      "steps": 50,
+      "first_step": 100
+    }
+    """
+  FakeRun("run").write(latest, contents)
+  expect_both_records_alone()
+}
+
+test "a repeat isn't named when the records miss the step" {
+  save([first, second, as_latest(second.segment)])
+  expect problems(170) == [:gap(150, 170)]
+  expect problems(100) == [:ends_after_step(second.name, 100)]
+}
+
+test "a repeat isn't named after a gap" {
+  save([second, as_latest(second.segment)])
+  expect problems() == [:gap(0, 100)]
+}
+
+test "a repeat isn't named in a wrong total" {
+  wrong = Segment { ..second.segment, samples_seen: 6000 }
+  save([first, Record { ..second, segment: wrong }, as_latest(wrong)])
+  expect problems() == [:wrong_total(second.name, 6000, 6400)]
+}
+
+test "a copy under any other name is still an overlap" {
+  stem = each("best", "Latest", "my-latest", ".latest", "latest.1", "latest.checkpoint.json")
+  name = "{stem}.checkpoint.json"
+  save([first, second, as_latest(second.segment), Record { ..second, name }])
+  expect problems()
+    == [if name < second.name { :overlap(name, second.name) } else { :overlap(second.name, name) }]
+}
+
+test "a latest file that isn't a valid record is still malformed" {
+  save([first, second])
+  FakeRun("run").write(latest, `{"first_step": 100,`)
+  expect problems() is [:malformed("latest.checkpoint.json", _)]
+}
+
+test "a latest file that can't be read is still an error" {
+  save([first, second, as_latest(second.segment)])
+  Fs.denied.push("run/{latest}")
+  expect read_run() fails io.Error { path: "latest.checkpoint.json", reason: :denied, .. }
+}
+
+test "a latest link whose record is gone is still an error" {
+  save([first])
+  file_details.make_symlink("2.checkpoint.json", "run/latest.checkpoint.json")
+  expect read_run() fails io.Error { path: "latest.checkpoint.json", reason: :missing, .. }
+}
+
+test "nothing is left out of a list that's handed over" {
+  expect History([first, second, as_latest(second.segment)]) fails BadHistory {
+    problems: [:overlap("2.checkpoint.json", "latest.checkpoint.json")],
+  }
+}
+
+test "a latest file that differs from its record in any field is still an overlap" {
+  stated = Segment { ..second.segment, dataset_size: 1000 }
+  other = each(
+    Segment { ..stated, first_step: 101 },
+    Segment { ..stated, steps: 51 },
+    Segment { ..stated, micro_batch: 32 },
+    Segment { ..stated, accumulation: 2 },
+    Segment { ..stated, workers: 2 },
+    Segment { ..stated, samples_seen: 6400 },
+    Segment { ..stated, dataset_size: each(some(2000), none) },
+    Segment { ..stated, last_batch: each(:drop, :carry) },
+  )
+
+  save([first, Record { ..second, segment: stated }, as_latest(other)])
+  expect problems() == [:overlap(second.name, latest)]
+}
+
+test "steps that only the latest file records aren't lost" {
+  save([first, as_latest(second.segment)])
+  history = read_run(each(some(150), none))
+  expect history.records == [first, as_latest(second.segment)] and history.totals == [3200, 6400]
+}
+
+test "a folder with only a latest file isn't taken for a new run" {
+  save([as_latest(second.segment)])
+  expect problems() == [:gap(0, 100)]
+}
+
+type Few = Int where 0 <= it <= 3
+type Mishap = no_mishap | lost | copied | cut_short | wrong_total
+data Stretch { steps: Few, extra_workers: Few, mishap: Mishap }
+type Answer = accepted(History) | refused(List<Problem>)
+
+fn answer(step: Count?) -> Answer {
+  :accepted(read_run(step) catch BadHistory(e) { return :refused(e.problems) })
+}
+
+test "a copy of any valid record changes no answer, whatever else is in the folder" (
+  stretches: List<Stretch>,
+  step: Few?,
+) {
+  var run = FakeRun("run"), valid = List<Segment>(), first_step = 0
+  for at, stretch in stretches {
+    // Some names sort before the latest file's, and some after it.
+    name = "{if at % 2 == 0 { "a" } else { "z" }}{at}.checkpoint.json"
+    segment = Segment {
+      first_step,
+      steps: stretch.steps,
+      micro_batch: 1,
+      accumulation: 1,
+      workers: 1 + stretch.extra_workers,
+      samples_seen: if stretch.mishap == :wrong_total { 9999 } else { none },
+    }
+
+    first_step += stretch.steps
+    match stretch.mishap {
+      :lost => {}
+      :cut_short => run.write(name, json.encode(segment)[..20])
+      :no_mishap | :copied | :wrong_total => {
+        run.save(name, segment)
+        valid.push(segment)
+      }
+    }
+
+    if stretch.mishap == :copied { run.save("copy-{name}", segment) }
+  }
+
+  before = answer(step)
+  for segment in valid {
+    run.save(latest, segment)
+    expect answer(step) == before
+  }
+}
