@@ -171,9 +171,12 @@ overwrites a record, so a second `FakeRun` in the same folder overlaps the first
 ## What's proved
 
 Reading a folder:
-- A history has one record for each listed name that ends with `.checkpoint.json`, and no others.
-  Each holds what the JSON reader found in that whole file. No other file is opened, and
-  nothing is written.
+- A history has one record for each listed name that ends with `.checkpoint.json`, apart from a
+  repeat in `latest.checkpoint.json`, and no others. Each holds what the JSON reader found in that
+  whole file. No other file is opened, and nothing is written.
+- If `latest.checkpoint.json` repeats a record, the records that are checked and added up are just
+  the others, in the same order. No file with another name is left out, and nor is a latest file
+  that repeats no record.
 - The package sets no limit on a record's name or size, or on how many there are. Reading fails
   exactly when the disk or the JSON reader refuses something, or the records don't agree with each
   other or with `resume_step`. Unless it was the disk, at least one problem is listed.
@@ -231,6 +234,8 @@ that's larger than its dataset, and `skip_for` takes only a worker that the load
 ## What's only tested
 
 - Which files count as valid records, such as that a missing batch size is never guessed at.
+- That a whole folder gives the same history, or the same list of problems, before and after a copy
+  of a valid record is added as `latest.checkpoint.json`.
 - Which loaders are refused.
 - That the rules in epochs.stet match a loader that takes one sample at a time.
 - That the time taken doesn't grow with the number of steps or epochs.

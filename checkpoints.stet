@@ -24,6 +24,15 @@ pub fn read_history(folder: grants.Readable, resume_step: Count? = none) -> Hist
     any read_records(_) returned records { is_permutation(result.records, without_repeat(records)) }
   }
 
+  // No file's steps are lost, even if only the latest file records them.
+  claim if succeeds {
+    any read_records(_) returned records {
+      every record in records {
+        any kept in result.records { kept.segment == record.segment }
+      }
+    }
+  }
+
   // The step does for a folder just what it does for a list of those records.
   claim before History.new(kept, step) {
     step == resume_step and any read_records(_) returned records { kept == without_repeat(records) }
@@ -42,7 +51,24 @@ pub fn read_history(folder: grants.Readable, resume_step: Count? = none) -> Hist
 
 // Leaves out the latest file if it repeats another record. If it doesn't, it either contradicts the
 // others or is the only record of its steps, and leaving it out would give a wrong position.
-fn without_repeat(records: [Record]) -> List<Record> {
+pub fn without_repeat(records: [Record]) -> List<Record> {
+  // Every segment is still there to be counted, or to be listed in a problem.
+  claim every record in records {
+    any kept in result { kept.segment == record.segment }
+  }
+
+  // No other name is special.
+  claim every record in records { is_latest(record) or result.has(record) }
+  claim if not records.any(is_latest) { result == records }
+
+  // A latest file that says anything new is a record like the rest.
+  spec repeats = any latest in records {
+    is_latest(latest)
+      and any other in records { not is_latest(other) and other.segment == latest.segment }
+  }
+
+  claim if not repeats { result == records }
+
   records.filter(record => not is_repeat(record, records))
 }
 
@@ -116,3 +142,6 @@ spec fn was_in_its_file(record: Record) -> Bool {
     }
   }
 }
+
+// This name is spelled out again too.
+pub spec fn is_latest(record: Record) -> Bool { record.name == "latest.checkpoint.json" }

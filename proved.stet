@@ -1,5 +1,6 @@
 // Rules about whole histories. This file is only here for its proofs.
 
+import ./checkpoints { is_latest, without_repeat }
 import ./epochs { feed_of, spot_after }
 import ./history { History, last_step_counts_all }
 import ./loader { Loader }
@@ -179,6 +180,21 @@ pub proof fn the_step_only_refuses(records: [Record], resume_step: Count) {
   claim if History(records, resume_step) returns checked {
     if History(records) returns plain { identical(checked, plain) }
   }
+}
+
+// Wherever a copy of a record comes in the folder's listing as the latest file, History.new is
+// given just what it would be without it. So the history or the problems are the same.
+pub proof fn a_repeat_changes_nothing(
+  listed: [Record],
+  before: [Record],
+  latest: Record,
+  after: [Record],
+) {
+  require listed == before + [latest] + after, is_latest(latest)
+  require every record in before + after { not is_latest(record) }
+  require any record in before + after { record.segment == latest.segment }
+
+  claim without_repeat(listed) == before + after
 }
 
 // No step is counted twice or left out, and none is counted that the run hasn't reached.
