@@ -181,44 +181,49 @@ Reading a folder:
   exactly when the disk or the JSON reader refuses something, or the records don't agree with each
   other or with `resume_step`. Unless it was the disk, at least one problem is listed.
 
-These stop at what the disk returns, and at what the JSON reader (`json.make_strict`, and then
-`json.decode_strict`) makes of it.
+These proofs take the disk and the JSON reader on trust. Which links can be followed, and which files
+are valid records, is only tested.
 
 The records, once they've been read:
 - The total is the sum, over all segments, of steps × micro-batch × accumulation × workers.
 - The total never goes down from one record to the next.
-- Records are accepted exactly when, put in step order, they start at 0, each starts where the one
-  before it ends, every stated total is right, the total fits in an Int, and their steps add up to
-  `resume_step` if you give it. In that order, a segment with no steps goes before one that starts
-  at the same step. A refusal lists at least one problem.
+- Records are accepted exactly when all of these hold. A refusal lists at least one problem.
+  - In step order, the first starts at 0 and each of the others starts where the one before it ends.
+    A record with no steps goes before another that starts at the same step.
+  - Every stated total is right, and the total fits in an Int.
+  - Their steps add up to `resume_step`, if you give it.
 - If you give `resume_step` and get a history, from a folder or a list, it has exactly that many
   steps.
 - Giving `resume_step` never changes the history, and so never a position. It never lets through
   records that are refused without it.
-- Every step that's been done is in exactly one of a history's records.
+- Every step below `steps_done()` is in exactly one of a history's records.
 
 The position:
 - Two histories with the same total have the same phase and multiplier, however they were split.
   `dataset_size` and `last_batch` never change a total, a phase or a multiplier.
-- The epoch and offset are those that taking the records' steps one at a time leads to, by the rules
-  above as epochs.stet states them. The offset is smaller than the dataset.
+- The epoch and offset are where you'd be after taking the records' steps one at a time, by the
+  rules in epochs.stet. The offset is smaller than the dataset.
 - If no record drops, pads or states a size other than yours, epoch × dataset size + offset is the
   total, and two such histories with the same total have the same position.
 - The phase is `:warmup` while the total is below `warmup_samples`, `:finished` once it has reached
   `total_samples`, and `:decay` in between.
 - The multiplier is between 0 and 1, in every phase and for both decays. It's never below
-  `final_multiplier` after the warmup, and equals it from `total_samples` on. For a cosine decay,
-  the range rests on clamping the cosine to -1 to 1, and on a proof that it's never NaN.
+  `final_multiplier` after the warmup, and equals it from `total_samples` on. A cosine is clamped to
+  keep it in range. That the multiplier follows the line or the cosine is only tested.
 
 The plan:
 - Its position is the history's, or the start of the next epoch if your loader drops and less than
   its batch is left. The offset is smaller than the dataset.
 - If you stop at any step and take the rest from the plan with the same loader, you reach the same
-  epoch and offset as if you'd never stopped. Once you've recorded those steps, `position` says so
-  too.
+  epoch and offset as if you'd never stopped. Once you've recorded those steps, `position` gives
+  that epoch and offset too.
 - Each worker skips exactly its own samples below the offset, and the skips add up to the offset.
 - `steps_in_epoch` counts exactly the steps that start in this epoch, and is at least 1. The other
   two counts are the fewest steps that finish the warmup and the schedule.
+
+All of this is about what the records say, which may not be what your trainer did. The epoch and
+offset are your loader's only if the records state any dropping, padding or change of size. And
+without `resume_step`, the records can end before your weights do, or after them.
 
 `read_history`, `History(records)`, `position`, `plan`, `skip_for` and `multiplier_at` never panic,
 as long as memory lasts, the disk's own code doesn't panic, and you pass values that are allowed
