@@ -67,3 +67,62 @@ position with no warning.
 5. **Should hidden files be skipped?** One `._1.checkpoint.json` from macOS blocks the resume.
 6. **Should a number with an exponent count as whole?** `640.0` does, but `"dataset_size": 1e3` is
    malformed, and so is `"samples_seen": 6.4e3`, with the reason "must be a whole number".
+
+## 2027-01-07, a second review, at a7a3dae
+
+I found three more bugs. None gives a wrong position from a real folder. The names are as above.
+
+### What I tried
+- Reading a folder again and again while a trainer saves, with latest copied in place, renamed into
+  place, or linked. Every history that came back had the right total for its steps.
+- Going back to older weights, chains and loops of links, links through a subfolder, names that
+  aren't UTF-8, and 300,000 other files beside the records.
+- Odd values in a trainer's own fields, escaped field names, comments inside numbers, and fractions
+  that round to a whole number. None was misread.
+- Millions of NaNs, comments and trailing commas, and 60,000 records at steps that are multiples of
+  a large power of two. Each took under half a second.
+- One wrong total among right ones, and plans for loaders at the edges of what's allowed.
+- The fake folder from a user's project, with the user's own code saving, moving and removing
+  records between the fake's, and after a restart of the fake disk.
+
+### Bugs
+
+**1. If the trainer saves during a read, latest is taken for a record, and can invent a gap.**
+- Input: 20,000 valid records of 10 steps each, and latest for the newest. Reading them takes about
+  0.1 s. While `read_history` runs, as in a script that watches the run, the trainer saves the next
+  record and then refreshes latest, as a link or a copy. It renames each into place, so the folder
+  is valid at every moment, and latest always repeats a record.
+- Right answer: what the folder gives before or after a save, as it does with no latest. The ticket
+  says that latest "never changes a history, a position, a plan or a list of problems", and that it
+  isn't among the records or named as ending after my step.
+- What it did, in 20 tries of 20. With no latest, the same saves gave the 20,000 records each time.
+  - With one save and step 200,000: "latest.checkpoint.json ends after step 200000".
+  - With two saves and no step: "no record covers steps 200000 to 200009". That gap never existed.
+
+**2. `run.train` can overwrite a record if its path has `./` or ends in `/`.** (Tests only.)
+- Input, in a test `with resumepos`, either of these:
+  - `FakeRun("runs/a")` trains 100 steps, and then `FakeRun("runs/a/")` trains 7. `"./runs/a"` does
+    the same.
+  - `FakeRun("./runs/a")` trains 100 steps. The code under test then saves its own record, of 5
+    steps from step 100, by `io.save("./runs/a/2.checkpoint.json", …)`. The fake then trains 7.
+- Right answer: an overlap, as both give when the path is `"runs/a"` throughout. README.md says that
+  `run.train` never overwrites a record, so that a second `FakeRun` overlaps the first.
+- What it did: it lost a record with no warning, and gave a history. The totals were `[7]` for the
+  first, and `[100, 107]` for the second. So a user's test can pass when it should fail.
+
+**3. A syntax error after a `NaN` is reported at the wrong byte.** (Minor: only the message.)
+- Input: a record that holds `{"loss": NaN, "steps": ?}`.
+- Right answer: "a syntax error at byte 23", which is what it says with `1.0` in place of `NaN`.
+- What it did: it said byte 25, which is past the file's last byte. Each NaN adds 2.
+
+### For the owner to decide
+NOTES.md or the ticket allows each of these, but each could hurt a user.
+
+1. **Should one mistyped total get the next record blamed too?** Let record 1 say 3,000 samples, and
+   record 2 rightly say 6,400. Besides record 1, the list has "2.checkpoint.json says 6400 samples
+   were seen, but its steps make it 6200". Its steps make it 6,400, and a user who corrects both as
+   told breaks a good record. A wrong total in a record with no steps does the same.
+2. **Should going back to older weights fail when latest is a link?** Move record 2 away, as
+   README.md says, and resume from step 100. The link now leads nowhere, so it fails with
+   `"latest.checkpoint.json": no such file or folder`, about a file that `ls` shows. README.md's
+   first program doesn't catch that error, and its advice on going back doesn't mention latest.
