@@ -70,10 +70,37 @@ fn check_link_out(run: Path, outside: Path) {
   panic("a record outside the folder was read")
 }
 
+fn check_latest_link_out(top: Path) {
+  io.make_folders("{top}/runs/a")
+  io.make_folders("{top}/runs/b")
+  file_details.make_symlink("runs", "{top}/scratch")
+  segment = Segment { first_step: 0, steps: 1, micro_batch: 1, accumulation: 1, workers: 1 }
+  io.save("{top}/runs/a/1.checkpoint.json", json.encode(segment))
+  io.save("{top}/runs/b/2.checkpoint.json", json.encode(Segment { ..segment, first_step: 1 }))
+  history = resumepos.read_history(grants.readable("{top}/runs/a"))
+
+  targets: List<Path> = [
+    "../a/1.checkpoint.json",
+    "{top}/scratch/a/1.checkpoint.json",
+    "../b/2.checkpoint.json",
+    "../b/gone.checkpoint.json",
+  ]
+
+  for target in targets {
+    file_details.make_symlink(target, "{top}/runs/a/latest.checkpoint.json")
+    if resumepos.read_history(grants.readable("{top}/runs/a")) != history {
+      panic("a latest link that goes outside changed the history")
+    }
+
+    io.remove("{top}/runs/a/latest.checkpoint.json")
+  }
+}
+
 fn main() {
   io.with_temp_folder(run => check_long_run(run))
   io.with_temp_folder(run => check_large_record(run))
   io.with_temp_folder(run => check_link_to_record(run))
+  io.with_temp_folder(top => check_latest_link_out(top))
   io.with_temp_folder(top => {
     io.make_folders("{top}/run")
     check_link_out("{top}/run", "{top}/outside.json")

@@ -8,14 +8,14 @@ import resumepos { BadHistory, Count, FakeRun, History, Problem, Record, Schedul
 
 with resumepos
 
-const latest = "latest.checkpoint.json"
+pub const latest = "latest.checkpoint.json"
 
-const first = Record {
+pub const first = Record {
   name: "1.checkpoint.json",
   segment: Segment { first_step: 0, steps: 100, micro_batch: 32, accumulation: 1, workers: 1 },
 }
 
-const second = Record {
+pub const second = Record {
   name: "2.checkpoint.json",
   segment: Segment { first_step: 100, steps: 50, micro_batch: 64, accumulation: 1, workers: 1 },
 }
