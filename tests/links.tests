@@ -57,3 +57,86 @@ test "a link that goes outside is an error under any other name" {
   link("runs/a/best.checkpoint.json", to: "../a/2.checkpoint.json")
   expect read_run(150) fails io.Error { path: "best.checkpoint.json", reason: :denied, .. }
 }
+
+// The ways for a link in runs/a to come to a name in runs/a.
+table Route               | prefix: Str          | goes_outside: Bool {
+  bare                    | ""                   | false
+  dotted                  | "./"                 | false
+  by_subfolder            | "sub/../"            | false
+  absolute                | "/here/runs/a/"      | false
+  by_parent               | "../a/"              | true
+  by_subfolder_and_parent | "sub/../../a/"       | true
+  by_other_run            | "/here/runs/b/../a/" | true
+  by_scratch              | "/here/scratch/a/"   | true
+  by_link_to_parent       | "up/a/"              | true
+}
+
+table End         | path: Str                | goes_outside: Bool {
+  repeat          | "2.checkpoint.json"      | false
+  own_steps       | "sub/next.json"          | false
+  nothing         | "gone.json"              | false
+  forbidden_file  | "private.json"           | false
+  folder          | "sub"                    | false
+  link_outside    | "other.json"             | true
+  other_run       | "../b/3.checkpoint.json" | true
+  nothing_outside | "../b/gone.json"         | true
+}
+
+type Outcome = total(Count) | refused | unreadable(Text)
+
+fn outcome() -> Outcome {
+  history = read_run() catch e {
+    return match e {
+      BadHistory(_) => :refused
+      io.Error(error) => :unreadable(error.path)
+    }
+  }
+
+  :total(history.samples_seen())
+}
+
+test "a link is left out just when it's the latest file and goes outside, wherever it ends" {
+  save([first, second])
+  run = FakeRun("runs/a")
+  next = Segment { ..second.segment, first_step: 150, steps: 1 }
+  for file in ["sub/next.json", "private.json"] { run.save(file, next) }
+  file_details.chmod("runs/a/private.json", 0)
+  link("runs/a/up", to: "..")
+  link("runs/a/other.json", to: "../b/3.checkpoint.json")
+
+  (name, route, end) = (each(latest, "best.checkpoint.json"), each(Route.all), each(End.all))
+  link("runs/a/{name}", to: "{route.prefix}{end.path}")
+  expected: Outcome = if route.goes_outside or end.goes_outside {
+    if name == latest { :total(6400) } else { :unreadable(name) }
+  } else {
+    match end {
+      :repeat => if name == latest { :total(6400) } else { :refused }
+      :own_steps => :total(6464)
+      else => :unreadable(name)
+    }
+  }
+
+  expect outcome() == expected
+}
+
+// It may be the only record of its steps, so leaving it out could give a wrong position.
+test "a latest link to a place inside that can't be reached is an error" {
+  save([first])
+  FakeRun("runs/a").save("sub/deep/next.json", second.segment)
+  link("runs/a/{latest}", to: "sub/deep/next.json")
+  closed = "runs/a/{each("sub", "sub/deep", "sub/deep/next.json")}"
+  if each(true, false) {
+    Fs.denied.push(closed)
+  } else {
+    file_details.chmod(system.any_path(closed), 0)
+  }
+
+  expect outcome() == :unreadable(latest)
+}
+
+test "a latest link that can't be looked at is an error" {
+  save([first, second])
+  link("runs/a/{latest}", to: each("2.checkpoint.json", "../a/2.checkpoint.json"))
+  Fs.denied.push("runs/a/{latest}")
+  expect outcome() == :unreadable(latest)
+}
