@@ -5,6 +5,10 @@
   leave it out because it only repeats one, and has no case where it doesn't. Leaving it out then
   would hide a contradiction (rule 6), or lose steps that only it records (rule 1). So it's read like
   any other record: it counts if it fits, and is named in a problem if it doesn't.
+- What if `latest.checkpoint.json` is a link that goes outside, and the folder also has a subfolder
+  that I may not list, such as `lost+found`? The disk says only "denied" of that link, as it does of
+  one that leads into the subfolder. The first is to be left out, and the second is to be an error.
+  Leaving out the second could lose steps that only it records (rule 1), so both are an `io.Error`.
 
 ## Rules that must always hold
 1. My total is the sum, over all segments, of steps × micro-batch × accumulation × workers.
@@ -55,7 +59,8 @@
   and aren't known to agree. After a wrong total, checking goes on from the stated one, so that one
   mistake isn't blamed on every later record.
 - Where a total falls across a gap, only the gap is listed.
-- A link that leads out of the folder, or a folder that's named like a record, is an `io.Error`.
+- A folder that's named like a record is an `io.Error`.
+- A link's path goes outside the folder if any link on its way does.
 - With a warmup, the multiplier for the very first step is 0.
 - A record with no `last_batch` carries, whatever the records around it do.
 - The offset counts samples of the whole dataset, and not of one worker's share.

@@ -115,8 +115,17 @@ above 0.
 A trainer can keep `latest.checkpoint.json` in the folder, as a copy of any of its records or a link
 to one. That file is left out if it repeats a record, whatever its spacing, the order of its fields
 and the trainer's own fields. If it repeats none, it's a record like any other, so its steps aren't
-lost and a contradiction is listed. It always has to be readable and valid. Only that exact name is
-special, and only in a folder: `History(records)` leaves nothing out.
+lost and a contradiction is listed. Only that exact name is special, and only in a folder:
+`History(records)` leaves nothing out.
+
+**If it's a link whose path goes outside the folder, it's left out, unread, wherever it ends.** That
+includes `../a/2.checkpoint.json` in `runs/a`, and a full path by way of a linked folder. So steps
+that only such a link leads to aren't counted, and it isn't noticed if it leads nowhere. Stet may
+note on standard error that the link was denied. If the folder has a subfolder that you may not
+list, the link can't be told from one that leads in there, and is an `io.Error`.
+
+Any other latest file has to be readable and valid, and a link that goes outside is an `io.Error`
+under any other name.
 
 Two more fields say how the data was loaded, and each can be left out or null. A batch here is one
 step's samples: micro-batch × accumulation × workers.

@@ -114,8 +114,14 @@ fn read_records(folder: grants.Readable) -> List<Record> {
 
     if not name.ends_with(record_suffix) { continue }
 
+    written = if name == latest_name {
+      read_latest(folder) else continue
+    } else {
+      folder.read(name)
+    }
+
     // Python writes NaN and Infinity. They become text, since null would pass for no stated total.
-    contents = json.make_strict(folder.read(name), :text)
+    contents = json.make_strict(written, :text)
 
     // Trainers may add fields of their own, but a field that's given twice has no one meaning.
     segment = json.decode_strict<Segment>(contents, ignores_unknown_names: true) catch e {
@@ -128,6 +134,30 @@ fn read_records(folder: grants.Readable) -> List<Record> {
 
   if not problems.is_empty() { fail BadHistory { problems } }
   records
+}
+
+// Returns none if the latest file is a link whose path goes outside the folder.
+fn read_latest(folder: grants.Readable) -> List<u8>? {
+  folder.read(latest_name) catch e {
+    if e.reason == :denied and latest_goes_outside(folder) { return none }
+    fail e
+  }
+}
+
+// The handle can't show a link's path, and says :denied both of one that goes outside and of one
+// that stays inside without the permissions that it needs. So this rules out the second.
+fn latest_goes_outside(folder: grants.Readable) -> Bool {
+  // A path that comes to a file inside gives :not_folder here, whatever that file's permissions.
+  _ = folder.list_names(latest_name) catch e {
+    return e.reason == :denied and can_reach_everything(folder)
+  }
+
+  false
+}
+
+fn can_reach_everything(folder: grants.Readable) -> Bool {
+  _ = folder.walk(_ => true) catch _ { return false }
+  true
 }
 
 // The suffix is spelled out again, so that a change to record_suffix doesn't change the claim too.

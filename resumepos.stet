@@ -36,14 +36,18 @@ pub const record_suffix: Str = checkpoints.record_suffix
 
 // Reads the records that are directly in the folder, and checks them against each other. If they
 // don't add up to one history, this fails with a list of the problems. latest.checkpoint.json is
-// left out if it repeats another record.
+// left out if it repeats another record, or is a link whose path goes outside the folder.
 //
 // resume_step is how many optimizer steps the caller's weights have had, and the records have to
 // end exactly there. Without it, a lost newest record or a wrong folder can't be noticed.
 pub fn read_history(folder: grants.Readable, resume_step: Count? = none) -> History
     fails BadHistory | io.Error uses files.read {
   // No file is opened but the folder's listed records, by any route.
-  claim never uses files except [grants.Readable.list_names, grants.Readable.read]
+  claim never uses files except [
+    grants.Readable.list_names,
+    grants.Readable.read,
+    grants.Readable.walk,
+  ]
   claim before grants.Readable.read(_, name, _) {
     name.ends_with(".checkpoint.json") and any grants.Readable.list_names(_, place) returned names {
       place == "." and names.has(name)

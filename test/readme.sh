@@ -66,6 +66,17 @@ expect 1 "can't resume: no record covers steps 0 to 999" ./resume
 cp "$package/demo/run/1000.checkpoint.json" runs/a
 expect 0 "multiplier 0.9744380058222483, epoch 3, skip 42000" ./resume
 
+# A latest link that goes outside is left out under a program's limits too, whatever is beside it.
+mkdir runs/a/weights
+mkfifo runs/a/weights/pipe
+ln -s "$work" runs/a/weights/cache
+ln -s "$PWD/runs" "$work/scratch"
+for folder in ../a "$work/scratch/a" "$package/demo/run"; do
+  ln -s "$folder/1500.checkpoint.json" runs/a/latest.checkpoint.json
+  expect 0 "multiplier 0.9744380058222483, epoch 3, skip 42000" ./resume
+  rm runs/a/latest.checkpoint.json
+done
+
 example 2 > src/plan.stet
 stet build src/plan.stet --dev -o plan
 expect 0 "epoch 3 has 31 steps left
