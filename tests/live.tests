@@ -48,19 +48,20 @@ LiveDisk is Fs {
   forward begin, write, prefetch, mkdir, mkdir_above, rename, remove
 }
 
-type Refresh = copied | linked
+type Refresh = copied | linked | linked_by_parent
 
 fn write_latest(folder: Str, of: Record, refresh: Refresh) {
   path = system.any_path("{folder}/{latest}")
   match refresh {
     :copied => FakeRun(folder).save(latest, of.segment)
     :linked => file_details.make_symlink(system.any_path(of.name), path)
+    :linked_by_parent => file_details.make_symlink(system.any_path("../a/{of.name}"), path)
   }
 }
 
-fn start(refresh: Refresh) {
+fn start(refresh: Refresh?) {
   for record in [first, second] { FakeRun("runs/a").save(record.name, record.segment) }
-  write_latest("runs/a", second, refresh)
+  if refresh is some(way) { write_latest("runs/a", second, way) }
 }
 
 // Records 3, 4 and so on each have 10 steps of 64.
@@ -93,7 +94,7 @@ fn read_run(step: Count?) -> Answer {
   :accepted(history.records)
 }
 
-const last_look = 12
+const last_look = 16
 
 fn read_during(take renames: List<Rename>, step: Count?) -> Answer {
   var disk = LiveDisk { renames }
@@ -116,6 +117,40 @@ test "two saves during a read don't make a gap" {
   look = each(0..=last_look)
   renames = save_at(look, 3, refresh) + save_at(each(look..=last_look), 4, refresh)
   records = [first, second, later(3), later(4)]
+  expect read_during(renames, none) is :accepted(found)
+    and found.size >= 2
+    and found == records[..found.size]
+}
+
+// How many of the reader's looks go by before the trainer's next move.
+type Pause = Int where 0 <= it <= 2
+
+// Some trainers remove the old latest file before they make the new one.
+data Save { before_record: Pause, before_removal: Pause?, before_refresh: Pause, refresh: Refresh }
+type Saves = List<Save> where it.size <= 4
+
+test "however a trainer keeps its latest file, a read gives what its records did at some moment" (
+  at_first: Refresh?,
+  saves: Saves,
+) {
+  start(at_first)
+  var renames = List<Rename>(), look = 0, has_latest = at_first is not none
+  var records: List<Record> = [first, second]
+  for at, save in saves {
+    [saving, refreshing] = save_at(0, 3 + at, save.refresh) else never
+    look += save.before_record
+    renames.push(Rename { ..saving, look })
+    if has_latest and save.before_removal is some(pause) {
+      look += pause
+      renames.push(Rename { look, from: refreshing.to, to: "drafts/removed" })
+    }
+
+    look += save.before_refresh
+    renames.push(Rename { ..refreshing, look })
+    has_latest = true
+    records.push(later(3 + at))
+  }
+
   expect read_during(renames, none) is :accepted(found)
     and found.size >= 2
     and found == records[..found.size]
