@@ -127,6 +127,10 @@ list, the link can't be told from one that leads in there, and is an `io.Error`.
 Any other latest file has to be readable and valid, and a link that goes outside is an `io.Error`
 under any other name.
 
+You can read the folder while the trainer saves, as long as it saves each record before it refreshes
+the latest file, and renames each into place. The latest file then causes no problem. A file that's
+written in place can be found half written, which is malformed.
+
 Two more fields say how the data was loaded, and each can be left out or null. A batch here is one
 step's samples: micro-batch × accumulation × workers.
 

@@ -105,6 +105,10 @@ fn read_records(folder: grants.Readable) -> List<Record> {
   // A refusal always says why.
   claim if fails BadHistory(bad) { not bad.problems.is_empty() }
 
+  // A trainer saves a record before it refreshes the latest file. So as long as that file is read
+  // first, the listing has the record that it repeats.
+  latest = read_latest(folder)
+
   var records = List<Record>(), problems = List<Problem>()
   names = folder.list_names(".")
   for at, name in names {
@@ -114,11 +118,7 @@ fn read_records(folder: grants.Readable) -> List<Record> {
 
     if not name.ends_with(record_suffix) { continue }
 
-    written = if name == latest_name {
-      read_latest(folder) else continue
-    } else {
-      folder.read(name)
-    }
+    written = if name == latest_name { latest.contents() else continue } else { folder.read(name) }
 
     // Python writes NaN and Infinity. They become text, since null would pass for no stated total.
     contents = json.make_strict(written, :text)
@@ -136,11 +136,32 @@ fn read_records(folder: grants.Readable) -> List<Record> {
   records
 }
 
-// Returns none if the latest file is a link whose path goes outside the folder.
-fn read_latest(folder: grants.Readable) -> List<u8>? {
-  folder.read(latest_name) catch e {
-    if e.reason == :denied and latest_goes_outside(folder) { return none }
-    fail e
+// A failure is kept until the listing shows that it's about the latest file, and not about the
+// folder or a name that the handle doesn't cover.
+type Latest = left_out | found(List<u8>) | unreadable(io.Error)
+
+fn Latest.contents(self) -> List<u8>? {
+  match self {
+    :left_out => none
+    :found(contents) => contents
+    :unreadable(e) => fail e
+  }
+}
+
+// The latest file is left out if there's none, or if it's a link whose path goes outside.
+fn read_latest(folder: grants.Readable) -> Latest {
+  loop {
+    seen = (folder.stat(latest_name) catch e { return :unreadable(e) }) else return :left_out
+    contents = folder.read(latest_name) catch e {
+      if e.reason == :denied and latest_goes_outside(folder) { return :left_out }
+
+      // If the trainer has replaced or removed the file meanwhile, that may be why this failed.
+      now = folder.stat(latest_name) catch _ { return :unreadable(e) }
+      if now == seen { return :unreadable(e) }
+      continue
+    }
+
+    return :found(contents)
   }
 }
 

@@ -46,6 +46,7 @@ pub fn read_history(folder: grants.Readable, resume_step: Count? = none) -> Hist
   claim never uses files except [
     grants.Readable.list_names,
     grants.Readable.read,
+    grants.Readable.stat,
     grants.Readable.walk,
   ]
   claim before grants.Readable.read(_, name, _) {

@@ -112,6 +112,18 @@ test "a latest link whose record is gone is still an error" {
   expect read_run() fails io.Error { path: "latest.checkpoint.json", reason: :missing, .. }
 }
 
+test "a folder that can't be read isn't blamed on the latest file" {
+  save([first, second, as_latest(second.segment)])
+  Fs.denied.push("run")
+  expect read_run() fails io.Error { path: ".", reason: :denied, .. }
+}
+
+test "a handle needn't cover the latest file" {
+  save([first, second, as_latest(second.segment)])
+  handle = grants.readable_files("run", [first.name, second.name], max_file_bytes: 1000)
+  expect resumepos.read_history(handle).records == [first, second]
+}
+
 test "nothing is left out of a list that's handed over" {
   expect History([first, second, as_latest(second.segment)]) fails BadHistory {
     problems: [:overlap("2.checkpoint.json", "latest.checkpoint.json")],

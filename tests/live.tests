@@ -94,13 +94,19 @@ fn read_run(step: Count?) -> Answer {
   :accepted(history.records)
 }
 
+fn read_during(take renames: List<Rename>, step: Count?) -> Answer {
+  with Fs = LiveDisk { renames } { read_run(step) }
+}
+
 const last_look = 16
 
-fn read_during(take renames: List<Rename>, step: Count?) -> Answer {
-  var disk = LiveDisk { renames }
-  answer = with Fs = edit disk { read_run(step) }
-  expect 0 < disk.looks <= last_look  // So a save can come before any look, or after them all.
-  answer
+// So the next two tests save before each look in turn, and after them all.
+test "a read of four records has ended by the last look" {
+  refresh = each(Refresh.all)
+  start(refresh)
+  var disk = LiveDisk { renames: save_at(0, 3, refresh) + save_at(0, 4, refresh) }
+  expect (with Fs = edit disk { read_run(none) }) == :accepted([first, second, later(3), later(4)])
+  expect disk.looks <= last_look
 }
 
 test "one save during a read gives the answer from before it or after it" {
