@@ -17,7 +17,7 @@
 4. My multiplier depends only on the total, and not on how I split the training into segments.
 5. My resume offset is always smaller than my dataset.
 6. If my records contradict each other, I get a list of the problems and no position.
-7. The package reads the one folder that I hand it, and changes nothing.
+7. The package reads nothing outside the one folder that I hand it, and changes nothing.
 8. If I give my weights' step and get a history, it has exactly that many steps.
 9. Giving the step never changes a position, and never lets through records that are refused without
    it.
@@ -28,6 +28,8 @@
 13. Adding `latest.checkpoint.json` as a copy of one of my folder's valid records never changes a
     history, a position, a plan or a list of problems.
 14. If my folder has no `latest.checkpoint.json`, none of its records is left out.
+15. A `latest.checkpoint.json` that's refreshed after its record is saved never causes a problem,
+    even if that happens during my read.
 
 ## Other rules
 - A record is one JSON file for each segment, in README.md's format. It can have comments and

@@ -185,17 +185,20 @@ overwrites a record, so a second `FakeRun` in the same folder overlaps the first
 
 Reading a folder:
 - A history has one record for each listed name that ends with `.checkpoint.json`, apart from a
-  repeat in `latest.checkpoint.json`, and no others. Each holds what the JSON reader found in that
-  whole file. No other file is opened, and nothing is written.
+  latest file that's left out, and no others. Each holds what the JSON reader found in that whole
+  file. No file is opened but those and the latest file, and nothing is written.
+- The latest file is read before the folder is listed, and never afterwards. It's left out unread
+  only if it wasn't there yet, or was taken for a link that goes outside.
 - If `latest.checkpoint.json` repeats a record, the records that are checked and added up are just
-  the others, in the same order. No file with another name is left out, and nor is a latest file
-  that repeats no record.
+  the others, in the same order. No file with another name is left out, and nor is a listed latest
+  file that was read and repeats no record.
 - The package sets no limit on a record's name or size, or on how many there are. Reading fails
-  exactly when the disk or the JSON reader refuses something, or the records don't agree with each
-  other or with `resume_step`. Unless it was the disk, at least one problem is listed.
+  exactly when the disk refuses the listing or a listed record that isn't left out, the JSON reader
+  refuses one, or the records don't agree with each other or with `resume_step`. Unless it was the
+  disk, at least one problem is listed.
 
-These proofs take the disk and the JSON reader on trust. Which links can be followed, and which files
-are valid records, is only tested.
+These proofs take the disk and the JSON reader on trust. Which links can be followed, which are taken
+to go outside, and which files are valid records, is only tested.
 
 The records, once they've been read:
 - The total is the sum, over all segments, of steps × micro-batch × accumulation × workers.
@@ -254,6 +257,8 @@ that's larger than its dataset, and `skip_for` takes only a worker that the load
 - Which files count as valid records, such as that a missing batch size is never guessed at.
 - That a whole folder gives the same history, or the same list of problems, before and after a copy
   of a valid record is added as `latest.checkpoint.json`.
+- That a trainer that saves between any two of a read's looks at the disk causes no problem. A
+  listing counts as one look.
 - Which loaders are refused.
 - That the rules in epochs.stet match a loader that takes one sample at a time.
 - That the time taken doesn't grow with the number of steps or epochs.

@@ -86,8 +86,10 @@ fn read_records(folder: grants.Readable) -> List<Record> {
 
   // No record is skipped or counted twice, whatever its name is and however many there are.
   claim if succeeds {
-    any grants.Readable.list_names(_, place) returned names {
-      place == "." and result.map(record => record.name) == record_names(names)
+    any read_latest(_) returned latest {
+      any grants.Readable.list_names(_, place) returned names {
+        place == "." and result.map(record => record.name) == record_names(names, latest)
+      }
     }
   }
 
@@ -98,8 +100,9 @@ fn read_records(folder: grants.Readable) -> List<Record> {
 
   // The folder is refused when the disk or the JSON reader refuses something, and only then.
   claim fails
-    == (grants.Readable.list_names failed
-      or grants.Readable.read failed
+    == (grants.Readable.list_names(_, ".") failed
+      or (any grants.Readable.read(_, name, _) failed { name != "latest.checkpoint.json" })
+      or listed_latest_was_unreadable()
       or json.decode_strict<Segment> failed)
 
   // A refusal always says why.
@@ -113,7 +116,7 @@ fn read_records(folder: grants.Readable) -> List<Record> {
   names = folder.list_names(".")
   for at, name in names {
     invariant if problems.is_empty() {
-      records.map(record => record.name) == record_names(names[..at])
+      records.map(record => record.name) == record_names(names[..at], latest)
     }
 
     if not name.ends_with(record_suffix) { continue }
@@ -150,6 +153,18 @@ fn Latest.contents(self) -> List<u8>? {
 
 // The latest file is left out if there's none, or if it's a link whose path goes outside.
 fn read_latest(folder: grants.Readable) -> Latest {
+  claim if result is :left_out {
+    last grants.Readable.stat(_, "latest.checkpoint.json") returned none
+      or latest_goes_outside returned true
+  }
+
+  claim if result is :unreadable(_) { grants.Readable.stat failed or grants.Readable.read failed }
+
+  // What the disk lets it read is never left out, or taken for unreadable.
+  claim every grants.Readable.read(_, _, _) returned contents {
+    result is :found(found) and found == contents
+  }
+
   loop {
     seen = (folder.stat(latest_name) catch e { return :unreadable(e) }) else return :left_out
     contents = folder.read(latest_name) catch e {
@@ -182,8 +197,17 @@ fn can_reach_everything(folder: grants.Readable) -> Bool {
 }
 
 // The suffix is spelled out again, so that a change to record_suffix doesn't change the claim too.
-spec fn record_names(names: [Text]) -> [Text] {
-  names.filter(name => name.ends_with(".checkpoint.json"))
+spec fn record_names(names: [Text], latest: Latest) -> [Text] {
+  names.filter(
+    name => name.ends_with(".checkpoint.json")
+      and not (name == "latest.checkpoint.json" and latest is :left_out)
+  )
+}
+
+spec fn listed_latest_was_unreadable() -> Bool {
+  read_latest returned :unreadable(_) and any grants.Readable.list_names(_, place) returned names {
+    place == "." and names.has("latest.checkpoint.json")
+  }
 }
 
 spec fn was_in_its_file(record: Record) -> Bool {

@@ -42,17 +42,25 @@ pub const record_suffix: Str = checkpoints.record_suffix
 // end exactly there. Without it, a lost newest record or a wrong folder can't be noticed.
 pub fn read_history(folder: grants.Readable, resume_step: Count? = none) -> History
     fails BadHistory | io.Error uses files.read {
-  // No file is opened but the folder's listed records, by any route.
+  // No file is opened but the latest file and the folder's listed records, by any route.
   claim never uses files except [
     grants.Readable.list_names,
     grants.Readable.read,
     grants.Readable.stat,
     grants.Readable.walk,
   ]
+
   claim before grants.Readable.read(_, name, _) {
-    name.ends_with(".checkpoint.json") and any grants.Readable.list_names(_, place) returned names {
-      place == "." and names.has(name)
-    }
+    name == "latest.checkpoint.json"
+      or (name.ends_with(".checkpoint.json")
+        and any grants.Readable.list_names(_, place) returned names {
+          place == "." and names.has(name)
+        })
+  }
+
+  // The listing is never older than the latest file, so it has every record that was saved first.
+  claim before grants.Readable.read(_, name, _) {
+    if name == "latest.checkpoint.json" { grants.Readable.list_names(_, ".") never called }
   }
 
   // A history is never ahead of the caller's weights, or behind them.
