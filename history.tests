@@ -72,6 +72,30 @@ test "one wrong batch size isn't blamed on the records after it" {
   expect problems(records) == [:wrong_total("a", 10, 20)]
 }
 
+const hundred_steps = record("1", 0, 100, 32)
+const fifty_steps = record("2", 100, 50, 64)
+
+test "after a mistyped total, neither a right one nor one that carries it on is listed" {
+  records = [stating(hundred_steps, 3000), stating(fifty_steps, each(6400, 6200))]
+  expect problems(records) == [:wrong_total("1", 3000, 3200)]
+}
+
+test "a second wrong total is told the sum of the steps" {
+  records = [stating(hundred_steps, 3000), stating(fifty_steps, 6000)]
+  expect problems(records) == [:wrong_total("1", 3000, 3200), :wrong_total("2", 6000, 6400)]
+}
+
+test "a huge wrong total doesn't make the next one too large" {
+  records = [stating(hundred_steps, Int.max_value()), stating(fifty_steps, 6400)]
+  expect problems(records) == [:wrong_total("1", Int.max_value(), 3200)]
+}
+
+test "a wrong total in a record with no steps isn't blamed on the next" {
+  right = each(hundred_steps, stating(hundred_steps, 3200))
+  records = [right, stating(record("empty", 100, 0), 7), stating(fifty_steps, 6400)]
+  expect problems(records) == [:wrong_total("empty", 7, 3200)]
+}
+
 test "totals aren't compared across a gap, but are after it" {
   records = [record("a", 0, 5), stating(record("b", 8, 2), 70), stating(record("c", 10, 1), 99)]
   expect problems(records) == [:gap(5, 8), :wrong_total("c", 99, 71)]
