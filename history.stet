@@ -5,7 +5,9 @@ import ./epochs { spot_after }
 import ./loader { Loader }
 import ./plan { Plan, is_fewest, plan_at }
 import ./position { Position, position_at }
-import ./problem { BadHistory, add_up, follow_on, late_problems, step_problems, total_problems }
+import ./problem {
+  BadHistory, add_up, blames_fairly, follow_on, late_problems, step_problems, total_problems,
+}
 import ./schedule { Schedule }
 import ./segment { Count, Positive, Record, all_carry, samples_in, steps_in }
 
@@ -42,6 +44,11 @@ pub fn History.new(records: [Record], resume_step: Count? = none) -> History fai
 
   // A refusal always says why.
   claim if fails BadHistory(bad) { not bad.problems.is_empty() }
+
+  // Correcting the totals as I'm told never breaks a good record.
+  claim if fails BadHistory(bad) and follow_on(in_training_order(records)) {
+    every problem in bad.problems { blames_fairly(problem, in_training_order(records)) }
+  }
 
   ordered = in_training_order(records)
   var problems = step_problems(ordered, resume_step) + total_problems(ordered)

@@ -307,6 +307,33 @@ test "one wrong total is listed alone, however often the run went back" (attempt
   }
 }
 
+// A trainer's total can be right, go on from the last one that it stated, or slip anew.
+type Statement = silent | right | carried_on | slipped(Few)
+
+test "each new mistake in a total is listed with the true sum, and nothing else is" (
+  stretches: List<(Few, Statement)>,
+) {
+  var records = List<Record>(), expected = List<Problem>(), first_step = 0, sum = 0, counted = 0
+  for at, (steps, statement) in stretches {
+    plain = record("r{at}", first_step, steps + 1, 2)
+    first_step += steps + 1
+    sum += 2 * (steps + 1)
+    counted += 2 * (steps + 1)
+    match statement {
+      :silent | :carried_on => {}
+      :right => counted = sum
+      :slipped(total) => if total != counted {
+        counted = total
+        if total != sum { expected.push(:wrong_total(plain.name, total, sum)) }
+      }
+    }
+
+    records.push(if statement == :silent { plain } else { stating(plain, counted) })
+  }
+
+  expect problems(records) == expected
+}
+
 fn problems(records: [Record], resume_step: Count? = none) -> List<Problem> {
   _ = History(records, resume_step) catch e { return e.problems }
   []

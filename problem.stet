@@ -74,6 +74,7 @@ pub fn late_problems(records: [Record], resume_step: Count) -> List<Problem> {
 // Lists the totals that are wrong or too large, in records that are in training order.
 pub fn total_problems(records: [Record]) -> List<Problem> {
   claim if follow_on(records) { result.is_empty() == add_up(records) }
+  claim if follow_on(records) { every problem in result { blames_fairly(problem, records) } }
 
   // A record goes on from the total at its first step. That's unknown after a gap, until a record
   // states it again. It's disputed if several records' steps end there, unless they're known to
@@ -119,6 +120,20 @@ pub fn total_problems(records: [Record]) -> List<Problem> {
   }
 
   problems
+}
+
+// A problem with a total names a record whose total really is wrong or too large, and the figure
+// that it expects is the sum of the steps.
+pub spec fn blames_fairly(problem: Problem, records: [Record]) -> Bool {
+  match problem {
+    :wrong_total(name, recorded, expected) => recorded != expected and any at, record in records {
+      record.name == name and record.segment.samples_seen == recorded and samples_in(records[..at + 1]) == expected
+    }
+    :too_many_samples(name) => any at, record in records {
+      record.name == name and samples_in(records[..at + 1]) > Int.max_value()
+    }
+    else => true
+  }
 }
 
 // Each running total fits in an Int, and is what its record says, if it says.
