@@ -30,6 +30,8 @@
 14. If my folder has no `latest.checkpoint.json`, none of its records is left out.
 15. A `latest.checkpoint.json` that's refreshed after its record is saved never causes a problem,
     even if that happens during my read.
+16. If my records follow on from step 0, a total that's right is never blamed, and every figure that
+    I'm told to expect is the true sum.
 
 ## Other rules
 - A record is one JSON file for each segment, in README.md's format. It can have comments and
@@ -56,10 +58,14 @@
   if there are none. Giving the step takes no problem off the list.
 - Every record that overlaps another is named, but not every pair: each is listed with the earlier
   record that reaches furthest.
-- A record's stated total is checked against the total at its first step, which comes from the
-  records that end there. It isn't checked after a gap, or if several records with steps end there
-  and aren't known to agree. After a wrong total, checking goes on from the stated one, so that one
-  mistake isn't blamed on every later record.
+- A record's stated total is checked against the sum of the steps, which goes on from the records
+  that end at its first step. The sum runs from step 0, or, where it's unknown, from the first total
+  that's stated after that. A total that equals the sum is never listed, and a wrong one is told it.
+- A total isn't checked after a gap, or if several records with steps end at its first step and
+  aren't known to agree. If they agree on the sum and differ only in what they state, the sum goes on.
+- A total that only carries on a mistake isn't listed. That's one that's the last total stated plus
+  the steps since, so a mistake that's made again after a different total is listed again.
+- Once the sum is too large for an Int, no total that goes on from it is checked.
 - Where a total falls across a gap, only the gap is listed.
 - A folder that's named like a record is an `io.Error`.
 - A link's path goes outside the folder if any link on its way does.

@@ -152,7 +152,7 @@ to have carried, and the position is wrong. They also need `dataset_size` if it 
 |-|-|
 | `:gap(first_step, end_step)` | No record covers those steps. `end_step` isn't one of them. Records that stop short of `resume_step` leave a gap up to it. |
 | `:overlap(earlier, later)` | A record starts before another ends, as a copy of one does. |
-| `:wrong_total(record, recorded, expected)` | A record's `samples_seen` disagrees with the steps. |
+| `:wrong_total(record, recorded, expected)` | A record's `samples_seen` isn't `expected`, the sum of the steps. One that only carries on an earlier record's mistake isn't listed. |
 | `:too_many_samples(record)` | The total doesn't fit in an Int. |
 | `:ends_after_step(record, resume_step)` | A record ends after `resume_step`. To go back to older weights, move these away. |
 | `:malformed(record, reason)` | A file isn't a valid record. |
@@ -208,6 +208,8 @@ The records, once they've been read:
     A record with no steps goes before another that starts at the same step.
   - Every stated total is right, and the total fits in an Int.
   - Their steps add up to `resume_step`, if you give it.
+- If the records follow on from step 0, a total is listed only if it really is wrong or too large,
+  and the figure that it's told to expect is the true sum.
 - If you give `resume_step` and get a history, from a folder or a list, it has exactly that many
   steps.
 - Giving `resume_step` never changes the history, and so never a position. It never lets through

@@ -96,6 +96,44 @@ test "a wrong total in a record with no steps isn't blamed on the next" {
   expect problems(records) == [:wrong_total("empty", 7, 3200)]
 }
 
+test "a mistake that's made again after a right total is listed again" {
+  records = [
+    stating(hundred_steps, 3000),
+    stating(fifty_steps, 6400),
+    stating(record("3", 150, 10, 64), 6840),
+  ]
+  expect problems(records) == [:wrong_total("1", 3000, 3200), :wrong_total("3", 6840, 7040)]
+}
+
+test "after a gap, the sum runs from the first total that's stated" {
+  records = [
+    stating(record("a", 5, 5), 70),
+    stating(record("b", 10, 1), 99),
+    stating(record("c", 11, 1), each(72, 100)),
+  ]
+  expect problems(records) == [:gap(0, 5), :wrong_total("b", 99, 71)]
+}
+
+test "attempts that differ only in what they state still give the sum" {
+  attempts = [stating(hundred_steps, 3000), Record { ..hundred_steps, name: "copy" }]
+  later = [
+    stating(fifty_steps, each(6200, 6400)),
+    stating(record("3", 150, 10, 64), 7040),
+    stating(record("4", 160, 1), 1),
+  ]
+  expect problems(attempts[..] + later)
+    == [:overlap("1", "copy"), :wrong_total("1", 3000, 3200), :wrong_total("4", 1, 7041)]
+}
+
+test "no figure is told once the sum is too large" {
+  records = [
+    record("a", 0, 2, Int.max_value()),
+    stating(record("b", 2, 1), 5),
+    stating(record("c", 3, 1), 99),
+  ]
+  expect problems(records) == [:too_many_samples("a")]
+}
+
 test "totals aren't compared across a gap, but are after it" {
   records = [record("a", 0, 5), stating(record("b", 8, 2), 70), stating(record("c", 10, 1), 99)]
   expect problems(records) == [:gap(5, 8), :wrong_total("c", 99, 71)]
@@ -195,7 +233,8 @@ test "the gaps and overlaps are those that comparing every step and pair finds" 
 
 // A plain model of NOTES.md's rules. It looks back from each record at all the earlier ones.
 fn model_problems(ordered: [Record], resume_step: Count? = none) -> List<Problem> {
-  var in_steps = List<Problem>(), in_totals = List<Problem>(), afters = List<Int?>()
+  var in_steps = List<Problem>(), in_totals = List<Problem>()
+  var sums = List<Int?>(), counts = List<Int?>()  // by the steps, and by the last total stated
   for at, Record { name, segment } in ordered {
     reach = ordered[..at].map(earlier => model_end(earlier)).max() else 0
     if segment.first_step > reach { in_steps.push(:gap(reach, segment.first_step)) }
@@ -204,13 +243,19 @@ fn model_problems(ordered: [Record], resume_step: Count? = none) -> List<Problem
       in_steps.push(:overlap(furthest.name, name))
     }
 
-    before = model_total(ordered[..at], afters, segment.first_step)
-    due = before.map(total => total + segment.steps * segment.micro_batch)
-    if segment.samples_seen is some(stated) and due is some(expected) and stated != expected {
-      in_totals.push(:wrong_total(name, stated, expected))
+    own = segment.steps * segment.micro_batch
+    sum = model_total(ordered[..at], sums, segment.first_step).map(before => before + own)
+    count = model_total(ordered[..at], counts, segment.first_step).map(before => before + own)
+    if segment.samples_seen is some(stated)
+        and sum is some(expected)
+        and count is some(carried_on) {
+      if stated != expected and stated != carried_on {
+        in_totals.push(:wrong_total(name, stated, expected))
+      }
     }
 
-    afters.push(if segment.samples_seen is some(stated) { stated } else { due })
+    sums.push(sum else segment.samples_seen.map(stated => Int(stated)))
+    counts.push(if segment.samples_seen is some(stated) { stated } else { count })
   }
 
   step = resume_step else return in_steps + in_totals

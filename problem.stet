@@ -9,7 +9,7 @@ pub type Problem =
   | gap(first_step: Count, end_step: Count)
   // The later record starts before the earlier one ends.
   | overlap(earlier: Text, later: Text)
-  // The record's samples_seen isn't the total before it plus its own samples.
+  // The record's samples_seen isn't what the steps add up to.
   | wrong_total(record: Text, recorded: Count, expected: Count)
   // With this record, the total no longer fits in an Int.
   | too_many_samples(record: Text)
@@ -74,18 +74,28 @@ pub fn late_problems(records: [Record], resume_step: Count) -> List<Problem> {
 // Lists the totals that are wrong or too large, in records that are in training order.
 pub fn total_problems(records: [Record]) -> List<Problem> {
   claim if follow_on(records) { result.is_empty() == add_up(records) }
-  claim if follow_on(records) { every problem in result { blames_fairly(problem, records) } }
+  claim if follow_on(records) {
+    every problem in result { blames_fairly(problem, records) }
+  }
 
-  // A record goes on from the total at its first step. That's unknown after a gap, until a record
-  // states it again. It's disputed if several records' steps end there, unless they're known to
-  // agree, since nothing says which of them the run went on from.
-  var problems = List<Problem>(), total_at = Map<Count, Count?>(), disputed = Set<Count>()
-  total_at[0] = 0
+  // A record goes on from the total at its first step. That's disputed if several records' steps
+  // end there, unless they're known to agree, since nothing says which of them the run went on
+  // from.
+  var problems = List<Problem>(), total_at = Map<Count, Total>(), disputed = Set<Count>()
+  total_at[0] = :known(0, 0)
   for at, record in records {
     invariant if follow_on(records) { problems.is_empty() == add_up(records[..at]) }
-    invariant if follow_on(records) and problems.is_empty() {
-      total_at.get(start_due(records, at)) is some(some(known))
-        and known == samples_in(records[..at])
+    invariant if follow_on(records) {
+      every problem in problems { blames_fairly(problem, records) }
+    }
+
+    invariant if follow_on(records) {
+      match total_at.get(start_due(records, at)) {
+        some(:known(sum, some(slip))) =>
+          sum == samples_in(records[..at]) and (slip == 0 or not problems.is_empty())
+        some(:too_large) => not problems.is_empty()
+        else => false
+      }
     }
 
     invariant if follow_on(records) {
@@ -94,26 +104,33 @@ pub fn total_problems(records: [Record]) -> List<Problem> {
       }
     }
 
+    // A record with no steps can't settle a dispute, since it may belong to either side.
     (first_step, end_step) = (record.segment.first_step, record.segment.end_step())
-    var total: Count? = total_at.get(first_step) else none
-    if disputed.has(first_step) { total = none }
+    if end_step == first_step and disputed.has(first_step) { continue }
 
-    if total is some(before) {
-      total = record.segment.total_after(before)
-      if total is none { problems.push(:too_many_samples(record.name)) }
-    }
-
-    if record.segment.samples_seen is some(recorded) {
-      if total is some(expected) and recorded != expected {
-        problems.push(:wrong_total(record.name, recorded, expected))
+    var total = total_at.get(first_step) else :unknown
+    if total is :known(before, slip) {
+      total = if record.segment.total_after(before) is some(sum) {
+        :known(sum, slip)
+      } else {
+        :too_large
       }
 
-      // Going on from the stated total keeps one mistake from being blamed on every later record.
-      total = recorded
+      if total is :too_large { problems.push(:too_many_samples(record.name)) }
+    }
+
+    // One mistake isn't blamed on the later records that only carry it on.
+    if record.segment.samples_seen is some(recorded) {
+      if total is :known(sum, some(slip)) and recorded != sum and recorded - sum != slip {
+        problems.push(:wrong_total(record.name, recorded, sum))
+      }
+
+      total = total.stated_as(recorded)
     }
 
     if end_step > first_step and total_at.get(end_step) is some(other) {
-      if total is none or other != total { disputed.add(end_step) }
+      total = total.in_common_with(other)
+      if total is not :known(_, some(_)) { disputed.add(end_step) }
     }
 
     total_at[end_step] = total
@@ -122,12 +139,43 @@ pub fn total_problems(records: [Record]) -> List<Problem> {
   problems
 }
 
+// What's known of the total at a step.
+type Total =
+  // After a gap or a dispute, until a record states it again.
+  | unknown
+  // The steps add up to sum. The last total that was stated was off by slip, unless that's
+  // disputed.
+  | known(sum: Count, slip: Int?)
+  // The sum doesn't fit in an Int, so there's no figure to tell a later record.
+  | too_large
+
+// A stated total never replaces a sum.
+fn Total.stated_as(self, recorded: Count) -> Total {
+  match self {
+    :unknown => :known(recorded, 0)
+    :known(sum, _) => :known(sum, recorded - sum)
+    :too_large => :too_large
+  }
+}
+
+// Returns what's known whichever of the two the run went on from.
+fn Total.in_common_with(self, other: Total) -> Total {
+  if self == other { return self }
+  if self is :known(sum, _) and other is :known(other_sum, _) and sum == other_sum {
+    return :known(sum, none)
+  }
+
+  :unknown
+}
+
 // A problem with a total names a record whose total really is wrong or too large, and the figure
 // that it expects is the sum of the steps.
 pub spec fn blames_fairly(problem: Problem, records: [Record]) -> Bool {
   match problem {
     :wrong_total(name, recorded, expected) => recorded != expected and any at, record in records {
-      record.name == name and record.segment.samples_seen == recorded and samples_in(records[..at + 1]) == expected
+      record.name == name
+        and record.segment.samples_seen == recorded
+        and samples_in(records[..at + 1]) == expected
     }
     :too_many_samples(name) => any at, record in records {
       record.name == name and samples_in(records[..at + 1]) > Int.max_value()
