@@ -1,6 +1,7 @@
 // Tests the package and its fake folder as a user would, through their public names.
 
 import grants
+import io
 import json
 import resumepos { BadHistory, FakeRun, History, LastBatch, Positive, Problem, Schedule, Segment }
 
@@ -107,6 +108,23 @@ test "a second run in the same folder overlaps the first, and doesn't replace it
   second.resize(micro_batch: 2, accumulation: 1, workers: 1)
   second.train(100)
   expect problems() is [:overlap(_, _)]
+}
+
+test "a second run overlaps the first if its folder is spelled another way" {
+  var first = FakeRun("run")
+  first.train(100)
+  var second = FakeRun(each("run/", "./run"))
+  second.train(7)
+  expect problems() == [:overlap("2.checkpoint.json", "1.checkpoint.json")]
+}
+
+test "a record that the user's own code saves survives the training that follows" {
+  var run = FakeRun("./run")
+  run.train(100)
+  own = Segment { first_step: 100, steps: 5, micro_batch: 1, accumulation: 1, workers: 1 }
+  io.save("./run/2.checkpoint.json", json.encode(own))
+  run.train(7)
+  expect problems() == [:overlap("2.checkpoint.json", "3.checkpoint.json")]
 }
 
 test "a scripted record survives the training that follows" {
