@@ -4,6 +4,7 @@ import grants
 import io
 import json
 import resumepos { BadHistory, FakeRun, History, LastBatch, Positive, Problem, Schedule, Segment }
+import system
 
 with resumepos
 
@@ -208,4 +209,59 @@ test "training adds one record, and leaves every other file as it was" (events: 
       :write(number) => run.write("{number}.checkpoint.json", "scripted")
     }
   }
+}
+
+// The fake disk's working folder is /here.
+table Spelling | folder: Str {
+  plain        | "run"
+  dotted       | "./run"
+  slashed      | "run/"
+  doubled      | ".//run/.//"
+  absolute     | "/here/run"
+  by_sibling   | "other/../run"
+  by_parent    | "../here/run"
+}
+
+type Writing =
+  | train
+  | start_again(Spelling)
+  | by_fake(Number)
+  | by_io(Spelling, Number)
+  | by_hand(Number)
+
+// This asks the disk itself, since its map of files can hold one file under two keys.
+fn on_disk() -> List<(Text, List<u8>)> {
+  io.list_names("run").map(name => (name, io.read("run/{name}")))
+}
+
+test "training adds one record and loses none, whoever saved them and however they spelled it" (
+  first: Spelling,
+  writings: List<Writing>,
+) {
+  io.make_folders("other")
+  var run = FakeRun(first.folder)
+  for writing in writings {
+    match writing {
+      :train => {
+        before = on_disk()
+        run.train(1)
+        after = on_disk()
+        expect after.size == before.size + 1 and before.all(file => after.has(file))
+      }
+      :start_again(spelling) => run = FakeRun(spelling.folder)
+      :by_fake(number) => run.write("{number}.checkpoint.json", "scripted")
+      :by_io(spelling, number) =>
+        io.save(system.any_path("{spelling.folder}/{number}.checkpoint.json"), "saved")
+      :by_hand(number) => Fs.files["run/{number}.checkpoint.json"] = copy "put".bytes
+    }
+  }
+}
+
+test "a file that's put on the disk by hand, under the run's own spelling, isn't overwritten" {
+  io.make_folders("other")
+  folder = each(Spelling.all).folder
+  var run = FakeRun(folder)
+  Fs.files["{folder}/1.checkpoint.json"] = []
+  run.train(1)
+  expect problems() is [:malformed("1.checkpoint.json", _)]
 }
