@@ -179,7 +179,9 @@ test "a resize keeps the count, and a lost record is noticed" with resumepos {
 from then on.
 
 `run.save(name, segment)` adds any record, and `run.write(name, contents)` any file. `run.train` never
-overwrites a record, so a second `FakeRun` in the same folder overlaps the first.
+overwrites a record that a `FakeRun` or your own code has saved, so a second `FakeRun` in the same
+folder overlaps the first. `runs/a`, `runs/a/` and `./runs/a` are the same folder. In `Fs.files` it's
+`runs/a`, so spell it that way if you use that map yourself.
 
 ## What's proved
 

@@ -43,8 +43,7 @@ pub fn FakeRun.use_dataset(edit self, dataset_size: Positive, last_batch: LastBa
 // taken is skipped, so that no scripted record is lost.
 pub fn FakeRun.train(edit self, steps: Count) {
   trained = @advance(steps)
-  edit files = Fs.files  // A plain read would copy the whole disk for each record.
-  while files.has("{@folder}/{@record_number}{record_suffix}") { @record_number += 1 }
+  while @has("{@record_number}{record_suffix}") { @record_number += 1 }
   @save("{@record_number}{record_suffix}", trained)
 }
 
@@ -56,7 +55,29 @@ pub fn FakeRun.save(self, name: Str, recorded: Segment) { @write(name, json.enco
 
 // Writes any file, such as a record that was cut short.
 pub fn FakeRun.write(self, name: Str, contents: [u8]) {
-  Fs.files["{@folder}/{name}"] = copy contents
+  Fs.files[key_of("{@folder}/{name}")] = copy contents
+}
+
+// Asking the disk by io.exists would take longer with each file that it holds. A test may also have
+// put the file in the map itself, with the folder spelled as it gave it here.
+fn FakeRun.has(self, name: Str) -> Bool {
+  path = "{@folder}/{name}"
+  edit files = Fs.files  // A plain read would copy the whole disk for each record.
+  files.has(key_of(path)) or files.has(path)
+}
+
+// Spells a path as the fake disk does when it saves a file. Its working folder is /here.
+fn key_of(path: Str) -> Text {
+  var names: List<Str> = if path.starts_with("/") { [] } else { ["here"] }
+  for name in path.split('/') {
+    match name {
+      "" | "." => {}
+      ".." => _ = names.pop()
+      else => names.push(name)
+    }
+  }
+
+  "/{names.join("/")}".trim_prefix("/here/")
 }
 
 // This counts by itself, and not with the package's code, so that a test can compare the two.
