@@ -207,6 +207,18 @@ test "NaN or Infinity in a trainer's own field doesn't spoil its record" {
   expect read_run().totals == [640]
 }
 
+test "a syntax error is reported at its byte in the file, even after a NaN" {
+  (contents, byte) = each(
+    (`{"loss": NaN, "steps": ?}`, 23),
+    (`{"a": NaN, "b": -Infinity, "steps": ?}`, 36),
+    (`{"steps": ?, "loss": NaN}`, 10),
+  )
+
+  put("a.checkpoint.json", contents)
+  expect problems()
+    == [:malformed("a.checkpoint.json", "must be JSON, but has a syntax error at byte {byte}")]
+}
+
 test "a comment can't join two numbers, or hide that a record was cut short" {
   put("a.checkpoint.json", each(first.replace("10", "1/**/0"), "{first} /* cut"))
   expect problems() is [:malformed("a.checkpoint.json", _)]
