@@ -219,6 +219,36 @@ test "a syntax error is reported at its byte in the file, even after a NaN" {
     == [:malformed("a.checkpoint.json", "must be JSON, but has a syntax error at byte {byte}")]
 }
 
+// What a record can hold that strict JSON can't, and text that only looks like it.
+table Field      | text: Str {
+  nan            | `"a": NaN, `
+  infinities     | `"a": [Infinity,-Infinity], `
+  trailing_comma | `"a": {"b": NaN,}, `
+  quoted_words   | `"NaN": ["NaN", "Infinity", "-Infinity", "\"NaN", "a NaN"], `
+  half_a_pair    | `"a": "\ud83d", `
+  comment        | `/* NaN "NaN" */ `
+  line_comment   | "// Infinity\n"
+  new_line       | "\n"
+}
+
+// The JSON reader gives a byte on the first line, and a line and a column on the others.
+test "a syntax error is reported where it is in the file, whatever comes before it" (
+  has_byte_order_mark: Bool,
+  before: List<Field>,
+  after: Field,
+) {
+  start = (if has_byte_order_mark { "\u{feff}\{" } else { "\{" })
+    + before.map(field => field.text).join("")
+  put("a.checkpoint.json", "{start}?{after.text}}")
+  place = match start.bytes.find_last('\n') {
+    none => "byte {start.size}"
+    some(line_end) => "line {start.count("\n") + 1}, column {start.size - line_end}"
+  }
+
+  expect problems()
+    == [:malformed("a.checkpoint.json", "must be JSON, but has a syntax error at {place}")]
+}
+
 test "a comment can't join two numbers, or hide that a record was cut short" {
   put("a.checkpoint.json", each(first.replace("10", "1/**/0"), "{first} /* cut"))
   expect problems() is [:malformed("a.checkpoint.json", _)]
