@@ -8,6 +8,7 @@ import system
 import ./history { History }
 import ./problem { BadHistory, Problem }
 import ./segment { Count, Record, Segment }
+import ./syntax { reason_in }
 
 // Other files, such as weights and settings, can share the folder and are never opened.
 pub const record_suffix = ".checkpoint.json"
@@ -128,7 +129,7 @@ fn read_records(folder: grants.Readable) -> List<Record> {
 
     // Trainers may add fields of their own, but a field that's given twice has no one meaning.
     segment = json.decode_strict<Segment>(contents, ignores_unknown_names: true) catch e {
-      problems.push(:malformed(name, "{e}"))
+      problems.push(:malformed(name, reason_in(written, e)))
       continue
     }
 

@@ -219,6 +219,11 @@ test "a syntax error is reported at its byte in the file, even after a NaN" {
     == [:malformed("a.checkpoint.json", "must be JSON, but has a syntax error at byte {byte}")]
 }
 
+test "a file with no JSON in it is called empty" {
+  put("a.checkpoint.json", each("", "\u{feff}"))
+  expect problems() == [:malformed("a.checkpoint.json", "must be JSON, but is empty")]
+}
+
 // What a record can hold that strict JSON can't, and text that only looks like it.
 table Field      | text: Str {
   nan            | `"a": NaN, `
