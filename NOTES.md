@@ -1,10 +1,6 @@
 # Notes
 
 ## Open questions about the spec
-- What if `latest.checkpoint.json` is valid, but repeats no record in the folder? The ticket says to
-  leave it out because it only repeats one, and has no case where it doesn't. Leaving it out then
-  would hide a contradiction (rule 6), or lose steps that only it records (rule 1). So it's read like
-  any other record: it counts if it fits, and is named in a problem if it doesn't.
 - What if `latest.checkpoint.json` is a link that goes outside, and the folder also has a subfolder
   that I may not list, such as `lost+found`? The disk says only "denied" of that link, as it does of
   one that leads into the subfolder. The first is to be left out, and the second is to be an error.
@@ -40,8 +36,13 @@
 - A segment can have no steps, and adds nothing.
 - A copy of a record or a link to one is an overlap, unless it's a folder's
   `latest.checkpoint.json`. So is a record with no steps inside another.
+- A copy of a record with no steps shares no step with it, so it isn't an overlap.
+- A valid `latest.checkpoint.json` that repeats no record is a record like any other. It counts if it
+  fits, and is named in a problem if it doesn't.
 - `latest.checkpoint.json` repeats a record if all eight of a segment's fields are the same. A null
   is the same as a field that's left out, but a stated value isn't, even `"carry"`.
+- A syntax error on a file's first line is told by its byte, counting from 0 at the very start of the
+  file. One on a later line is told by its line and column.
 - Hidden files aren't skipped, so the `._1.checkpoint.json` that macOS leaves on some disks is
   malformed.
 - A folder that doesn't exist is an `io.Error`, and not a new run.

@@ -118,6 +118,9 @@ and the trainer's own fields. If it repeats none, it's a record like any other, 
 lost and a contradiction is listed. Only that exact name is special, and only in a folder:
 `History(records)` leaves nothing out.
 
+**Refresh or remove the latest file when you move records away or add fields to them.** An outdated
+copy repeats no record, so it counts as one, and a link to a record that's gone can't be read.
+
 **If it's a link whose path goes outside the folder, it's left out, unread, wherever it ends.** That
 includes `../a/2.checkpoint.json` in `runs/a`, and a full path by way of a linked folder. So steps
 that only such a link leads to aren't counted, and it isn't noticed if it leads nowhere. Stet may
@@ -154,7 +157,7 @@ to have carried, and the position is wrong. They also need `dataset_size` if it 
 | `:overlap(earlier, later)` | A record starts before another ends, as a copy of one does. |
 | `:wrong_total(record, recorded, expected)` | A record's `samples_seen` isn't `expected`, the sum of the steps. One that only carries on an earlier record's mistake isn't listed. |
 | `:too_many_samples(record)` | The total doesn't fit in an Int. |
-| `:ends_after_step(record, resume_step)` | A record ends after `resume_step`. To go back to older weights, move these away. |
+| `:ends_after_step(record, resume_step)` | A record ends after `resume_step`. To go back to older weights, move these away, and refresh or remove the latest file. |
 | `:malformed(record, reason)` | A file isn't a valid record. |
 
 ## Testing your resume logic
@@ -258,7 +261,8 @@ that's larger than its dataset, and `skip_for` takes only a worker that the load
 
 ## What's only tested
 
-- Which files count as valid records, such as that a missing batch size is never guessed at.
+- Which files count as valid records, such as that a missing batch size is never guessed at, and
+  where a syntax error is said to be.
 - That a whole folder gives the same history, or the same list of problems, before and after a copy
   of a valid record is added as `latest.checkpoint.json`.
 - That a trainer that saves between any two of a read's looks at the disk causes no problem. A
@@ -268,7 +272,8 @@ that's larger than its dataset, and `skip_for` takes only a worker that the load
 - That the time taken doesn't grow with the number of steps or epochs.
 - Which problems a refused history lists, and their order. Gaps, overlaps, wrong totals and records
   that end after `resume_step` are compared with a plain model. In runs that go back to older
-  checkpoints, a right total is never blamed.
+  checkpoints, a right total is never blamed. Each new mistake in a total is listed, and one that's
+  only carried on isn't.
 - The shapes of the curves, at small and large sizes, and that the clamp changes no cosine.
 - A failing disk, and a real one with 20,000 records, a record of 20 MB, a link to a record or a
   link out of the folder.

@@ -38,6 +38,10 @@ test "a copy of a record is an overlap" {
   expect problems([record("a", 0, 5), record("b", 0, 5)]) == [:overlap("a", "b")]
 }
 
+test "a copy of a record with no steps isn't an overlap" {
+  expect History([record("a", 0, 5), record("b", 5, 0), record("copy", 5, 0)]).totals == [5, 5, 5]
+}
+
 test "a record with no steps overlaps one that it's inside" {
   expect problems([record("a", 0, 5), record("b", 3, 0)]) == [:overlap("a", "b")]
 }
