@@ -5,6 +5,10 @@
   that I may not list, such as `lost+found`? The disk says only "denied" of that link, as it does of
   one that leads into the subfolder. The first is to be left out, and the second is to be an error.
   Leaving out the second could lose steps that only it records (rule 1), so both are an `io.Error`.
+- Should rule 15 cover a trainer that writes over `latest.checkpoint.json` in place, as `cp` does?
+  A read can find that file half written, which looks just like one that was cut short for good, and
+  is malformed. So the rule holds for a trainer that renames it into place, or removes it and links
+  it again.
 
 ## Rules that must always hold
 1. My total is the sum, over all segments, of steps × micro-batch × accumulation × workers.
@@ -37,12 +41,12 @@
 - A copy of a record or a link to one is an overlap, unless it's a folder's
   `latest.checkpoint.json`. So is a record with no steps inside another.
 - A copy of a record with no steps shares no step with it, so it isn't an overlap.
-- A valid `latest.checkpoint.json` that repeats no record is a record like any other. It counts if it
-  fits, and is named in a problem if it doesn't.
+- A valid `latest.checkpoint.json` that repeats no record is a record like any other. It counts if
+  it fits, and is named in a problem if it doesn't.
 - `latest.checkpoint.json` repeats a record if all eight of a segment's fields are the same. A null
   is the same as a field that's left out, but a stated value isn't, even `"carry"`.
-- A syntax error on a file's first line is told by its byte, counting from 0 at the very start of the
-  file. One on a later line is told by its line and column.
+- A syntax error on a file's first line is told by its byte, counting from 0 at the very start of
+  the file. One on a later line is told by its line and column.
 - Hidden files aren't skipped, so the `._1.checkpoint.json` that macOS leaves on some disks is
   malformed.
 - A folder that doesn't exist is an `io.Error`, and not a new run.
@@ -63,7 +67,8 @@
   that end at its first step. The sum runs from step 0, or, where it's unknown, from the first total
   that's stated after that. A total that equals the sum is never listed, and a wrong one is told it.
 - A total isn't checked after a gap, or if several records with steps end at its first step and
-  aren't known to agree. If they agree on the sum and differ only in what they state, the sum goes on.
+  aren't known to agree. If they agree on the sum and differ only in what they state, the sum goes
+  on to be checked in later records.
 - A total that only carries on a mistake isn't listed. That's one that's the last total stated plus
   the steps since, so a mistake that's made again after a different total is listed again.
 - Once the sum is too large for an Int, no total that goes on from it is checked.

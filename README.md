@@ -183,8 +183,8 @@ from then on.
 
 `run.save(name, segment)` adds any record, and `run.write(name, contents)` any file. `run.train` never
 overwrites a record that a `FakeRun` or your own code has saved, so a second `FakeRun` in the same
-folder overlaps the first. `runs/a`, `runs/a/` and `./runs/a` are the same folder. In `Fs.files` it's
-`runs/a`, so spell it that way if you use that map yourself.
+folder overlaps the first. `runs/a`, `runs/a/` and `./runs/a` are the same folder. In `Fs.files`
+it's `runs/a`, so spell it that way if you use that map yourself.
 
 ## What's proved
 
@@ -202,8 +202,8 @@ Reading a folder:
   refuses one, or the records don't agree with each other or with `resume_step`. Unless it was the
   disk, at least one problem is listed.
 
-These proofs take the disk and the JSON reader on trust. Which links can be followed, which are taken
-to go outside, and which files are valid records, is only tested.
+These proofs take the disk and the JSON reader on trust. Which links can be followed, which are
+taken to go outside, and which files are valid records, is only tested.
 
 The records, once they've been read:
 - The total is the sum, over all segments, of steps × micro-batch × accumulation × workers.

@@ -1,5 +1,6 @@
 // Reads a long run and a large record from real folders, and checks that a link to a record is an
 // overlap unless it's the latest file, and that a link can't lead the package out of its folder.
+// A latest link that would is left out.
 
 import file_details
 import grants
