@@ -121,11 +121,11 @@ lost and a contradiction is listed. Only that exact name is special, and only in
 **Refresh or remove the latest file when you move records away or add fields to them.** An outdated
 copy repeats no record, so it counts as one, and a link to a record that's gone can't be read.
 
-**If it's a link whose path goes outside the folder, it's left out, unread, wherever it ends.** That
-includes `../a/2.checkpoint.json` in `runs/a`, and a full path by way of a linked folder. So steps
-that only such a link leads to aren't counted, and it isn't noticed if it leads nowhere. Stet may
-note on standard error that the link was denied. If the folder has a subfolder that you may not
-list, the link can't be told from one that leads in there, and is an `io.Error`.
+**If the latest file is a link whose path goes outside the folder, it's left out, unread, wherever
+it ends.** That includes `../a/2.checkpoint.json` in `runs/a`, and a full path by way of a linked
+folder. So steps that only such a link leads to aren't counted, and it isn't noticed if it leads
+nowhere. Stet may note on standard error that the link was denied. If the folder has a subfolder
+that you may not list, the link can't be told from one that leads in there, and is an `io.Error`.
 
 Any other latest file has to be readable and valid, and a link that goes outside is an `io.Error`
 under any other name.
