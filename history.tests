@@ -1,5 +1,6 @@
 import ./problem { Problem }
 import ./segment { Positive, Segment }
+import ./tests/helpers/ranges { UpToSix, UpToTwo }
 
 fn record(name: Str, first_step: Count, steps: Count, micro_batch: Positive = 1) -> Record {
   Record { name, segment: Segment { first_step, steps, micro_batch, accumulation: 1, workers: 1 } }
@@ -204,10 +205,8 @@ test "the resume step can be as large as an Int" {
   expect problems([record("a", 0, most - 1)], most) == [:gap(most - 1, most)]
 }
 
-type Few = Int where 0 <= it <= 6
-
 test "the gaps and overlaps are those that comparing every step and pair finds" (
-  spans: List<(Few, Few)>,
+  spans: List<(UpToSix, UpToSix)>,
 ) {
   records = List.filled_by(spans.size, at => record("r{at}", spans[at].0, spans[at].1))
   var in_gaps = List<Int>(), overlapping = Set<Text>()
@@ -287,9 +286,9 @@ fn model_total(earlier: [Record], afters: [Int?], step: Int) -> Int? {
 
 // Each record starts near the end of the one before it, so that many follow on and some don't.
 type Start = follows | early | late
-data Sketch { start: Start, steps: Few, is_doubled: Bool, stated: Few? }
+data StepSketch { start: Start, steps: UpToSix, is_doubled: Bool, stated: UpToSix? }
 
-test "the problems are exactly those of a plain model, in its order" (sketches: List<Sketch>) {
+test "the problems are exactly those of a plain model, in its order" (sketches: List<StepSketch>) {
   var records = List<Record>(), end = 0
   for at, sketch in sketches {
     first_step = match sketch.start {
@@ -315,8 +314,7 @@ test "the problems are exactly those of a plain model, in its order" (sketches: 
 }
 
 // A stretch of training that goes on from one of the checkpoints so far, or from the run's start.
-type Short = Int where 0 <= it <= 2
-data Attempt { checkpoints_back: Short, steps: Short, is_doubled: Bool, states_total: Bool }
+data Attempt { checkpoints_back: UpToTwo, steps: UpToTwo, is_doubled: Bool, states_total: Bool }
 
 // Returns what a trainer that never miscounts would record, with the true total after each.
 fn trained(attempts: [Attempt]) -> List<(Record, Count)> {
@@ -357,10 +355,10 @@ test "one wrong total is listed alone, however often the run went back" (attempt
 }
 
 // A trainer's total can be right, go on from the last one that it stated, or slip anew.
-type Statement = silent | right | carried_on | slipped(Few)
+type Statement = silent | right | carried_on | slipped(UpToSix)
 
 test "each new mistake in a total is listed with the true sum, and nothing else is" (
-  stretches: List<(Few, Statement)>,
+  stretches: List<(UpToSix, Statement)>,
 ) {
   var records = List<Record>(), expected = List<Problem>(), first_step = 0, sum = 0, counted = 0
   for at, (steps, statement) in stretches {

@@ -2,7 +2,8 @@
 
 import resumepos { LastBatch, Positive, Schedule, Segment }
 
-import ./runs { Dataset, Sketch, history_of, model_of, steps_of }
+import ./helpers/loader_model { model_of }
+import ./helpers/runs { Dataset, LoadingSketch, history_of, steps_of }
 
 const schedule = Schedule { warmup_samples: 80, total_samples: 1000, decay: :linear }
 
@@ -74,7 +75,7 @@ test "steps, batches and datasets can be as large as an Int" {
 }
 
 test "the epoch and offset are those of a loader that takes one sample at a time" (
-  sketches: List<Sketch>,
+  sketches: List<LoadingSketch>,
 ) {
   segments = sketches.map(sketch => sketch.segment())
   for dataset in Dataset.all {
@@ -84,7 +85,7 @@ test "the epoch and offset are those of a loader that takes one sample at a time
 }
 
 test "a size and an ending change no total, phase or multiplier" (
-  sketches: List<Sketch>,
+  sketches: List<LoadingSketch>,
   asked: Dataset,
 ) {
   segments = sketches.map(sketch => sketch.segment())

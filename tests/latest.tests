@@ -6,6 +6,8 @@ import io
 import json
 import resumepos { BadHistory, Count, FakeRun, History, Problem, Record, Schedule, Segment }
 
+import ./helpers/ranges { UpToThree }
+
 with resumepos
 
 pub const latest = "latest.checkpoint.json"
@@ -158,9 +160,8 @@ test "a folder with only a latest file isn't taken for a new run" {
   expect problems() == [:gap(0, 100)]
 }
 
-type Few = Int where 0 <= it <= 3
 type Mishap = no_mishap | lost | copied | cut_short | wrong_total
-data Stretch { steps: Few, extra_workers: Few, mishap: Mishap }
+data UnluckyStretch { steps: UpToThree, extra_workers: UpToThree, mishap: Mishap }
 type Answer = accepted(History) | refused(List<Problem>)
 
 fn answer(step: Count?) -> Answer {
@@ -168,8 +169,8 @@ fn answer(step: Count?) -> Answer {
 }
 
 test "a copy of any valid record changes no answer, whatever else is in the folder" (
-  stretches: List<Stretch>,
-  step: Few?,
+  stretches: List<UnluckyStretch>,
+  step: UpToThree?,
 ) {
   var run = FakeRun("run"), valid = List<Segment>(), first_step = 0
   for at, stretch in stretches {

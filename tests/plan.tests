@@ -4,7 +4,9 @@ import resumepos { Count, LastBatch, Loader, Plan, Position, Positive, Schedule,
 import sim
 import tasks
 
-import ./runs { Dataset, Factor, Few, Sketch, history_of, model_of, steps_of }
+import ./helpers/loader_model { Model, model_of }
+import ./helpers/ranges { SmallFactor, UpToSeven }
+import ./helpers/runs { Dataset, LoadingSketch, history_of, steps_of }
 
 const schedule = Schedule { warmup_samples: 80, total_samples: 1000, decay: :linear }
 
@@ -90,7 +92,7 @@ test "a plan can have as many workers, and as many steps, as an Int can count" {
   expect wide.skip_for(most - 1) == 0 and wide.steps_in_epoch == 1
 }
 
-data Restart { batch: (Factor, Factor, Factor), dataset: Dataset, ending: LastBatch }
+data Restart { batch: (SmallFactor, SmallFactor, SmallFactor), dataset: Dataset, ending: LastBatch }
 
 // A restart that can't drop pads instead.
 fn Restart.loader(self) -> Loader {
@@ -107,7 +109,7 @@ fn model_steps_to(goal: Int, seen: Int, batch: Int) -> Int {
 }
 
 test "a plan is what a loader that takes one sample at a time goes on to do" (
-  sketches: List<Sketch>,
+  sketches: List<LoadingSketch>,
   restart: Restart,
 ) {
   (segments, loader) = (sketches.map(sketch => sketch.segment()), restart.loader())
@@ -141,9 +143,9 @@ fn trained(loader: Loader, steps: Count) -> Segment {
 }
 
 test "a run that stops at any step and resumes ends where an unbroken one does" (
-  sketches: List<Sketch>,
+  sketches: List<LoadingSketch>,
   restart: Restart,
-  extra_steps: Few,
+  extra_steps: UpToSeven,
 ) {
   (earlier, loader) = (sketches.map(sketch => sketch.segment()), restart.loader())
   (size, batch) = (loader.dataset_size, loader.micro_batch * loader.accumulation * loader.workers)
@@ -152,7 +154,7 @@ test "a run that stops at any step and resumes ends where an unbroken one does" 
   for stop in 0..=steps {
     stopped = earlier + [trained(loader, stop)]
     start = history_of(stopped).plan(schedule, loader).position
-    var model = runs.Model { epoch: start.epoch, offset: start.offset }
+    var model = Model { epoch: start.epoch, offset: start.offset }
     for _ in stop..steps { model.step(batch, size, loader.last_batch) }
     expect model.epoch == unbroken.epoch and model.offset == unbroken.offset
     expect history_of(stopped + [trained(loader, steps - stop)]).position(schedule, size)

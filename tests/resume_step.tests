@@ -3,6 +3,8 @@
 import grants
 import resumepos { BadHistory, Count, FakeRun, History, Problem, Record, Schedule, Segment }
 
+import ./helpers/ranges { UpToThree }
+
 with resumepos
 
 const a = Record {
@@ -87,11 +89,10 @@ test "a record that ends after the step is named in the failure's text" {
     == "b.checkpoint.json ends after step 120, where the run is to resume"
 }
 
-type Few = Int where 0 <= it <= 3
-data Stretch { steps: Few, extra_workers: Few, is_recorded: Bool }
+data LosableStretch { steps: UpToThree, extra_workers: UpToThree, is_recorded: Bool }
 
 test "whichever records are lost, a run resumes where its weights are or not at all" (
-  stretches: List<Stretch>,
+  stretches: List<LosableStretch>,
 ) {
   var run = FakeRun("run"), weights: List<(Count, Count)> = [(0, 0)]
   for stretch in stretches {

@@ -6,6 +6,8 @@ import json
 import resumepos { BadHistory, FakeRun, History, LastBatch, Positive, Problem, Schedule, Segment }
 import system
 
+import ./helpers/ranges { LargeFactor }
+
 with resumepos
 
 fn read_run() -> History { resumepos.read_history(grants.readable("run")) }
@@ -146,8 +148,7 @@ test "a long run is quick to script" {
   expect Fs.files.size == 50_000
 }
 
-type Factor = Int where 1 <= it <= 4096
-type Action = train(u16) | resize(Factor, Factor, Factor)
+type Action = train(u16) | resize(LargeFactor, LargeFactor, LargeFactor)
 
 test "any run of segments and resizes reads back as it was trained" (actions: List<Action>) {
   var run = FakeRun("run"), totals = List<Int>()
@@ -166,10 +167,14 @@ test "any run of segments and resizes reads back as it was trained" (actions: Li
   expect history.steps_done() == run.steps_done
 }
 
-data Stretch { steps: u16, batch: (Factor, Factor, Factor), is_recorded: Bool }
+data ScriptedStretch {
+  steps: u16,
+  batch: (LargeFactor, LargeFactor, LargeFactor),
+  is_recorded: Bool,
+}
 
 // This keeps its own count, since the fake's would agree with the fake's mistakes.
-test "each trained record holds just what was scripted" (stretches: List<Stretch>) {
+test "each trained record holds just what was scripted" (stretches: List<ScriptedStretch>) {
   var run = FakeRun("run"), expected = List<Segment>(), first_step = 0, samples_seen = 0
   for stretch in stretches {
     steps: Int = stretch.steps
