@@ -1,9 +1,14 @@
 import ./problem { Problem }
 import ./segment { Positive, Segment }
+import ./tests/helpers/folder { problems_of }
 import ./tests/helpers/ranges { UpToSix, UpToTwo }
 
 fn record(name: Str, first_step: Count, steps: Count, micro_batch: Positive = 1) -> Record {
   Record { name, segment: Segment { first_step, steps, micro_batch, accumulation: 1, workers: 1 } }
+}
+
+fn problems_in(records: [Record], resume_step: Count? = none) -> List<Problem> {
+  problems_of(() => History(records, resume_step))
 }
 
 test "each segment counts at its own batch size" {
@@ -27,16 +32,16 @@ test "a total is exact up to the largest Int, and refused past it" {
   most = record("a", 0, 1, Int.max_value())
   expect History([most]).samples_seen() == Int.max_value()
   expect History([record("a", 0, 0, Int.max_value())]).samples_seen() == 0
-  expect problems([most, record("b", 1, 1)]) == [:too_many_samples("b")]
-  expect problems([record("a", 0, 2, Int.max_value())]) == [:too_many_samples("a")]
+  expect problems_in([most, record("b", 1, 1)]) == [:too_many_samples("b")]
+  expect problems_in([record("a", 0, 2, Int.max_value())]) == [:too_many_samples("a")]
 }
 
 test "missing steps are a gap, even at the start" {
-  expect problems([record("a", 5, 5), record("b", 11, 5)]) == [:gap(0, 5), :gap(10, 11)]
+  expect problems_in([record("a", 5, 5), record("b", 11, 5)]) == [:gap(0, 5), :gap(10, 11)]
 }
 
 test "a copy of a record is an overlap" {
-  expect problems([record("a", 0, 5), record("b", 0, 5)]) == [:overlap("a", "b")]
+  expect problems_in([record("a", 0, 5), record("b", 0, 5)]) == [:overlap("a", "b")]
 }
 
 test "a copy of a record with no steps isn't an overlap" {
@@ -44,16 +49,16 @@ test "a copy of a record with no steps isn't an overlap" {
 }
 
 test "a record with no steps overlaps one that it's inside" {
-  expect problems([record("a", 0, 5), record("b", 3, 0)]) == [:overlap("a", "b")]
+  expect problems_in([record("a", 0, 5), record("b", 3, 0)]) == [:overlap("a", "b")]
 }
 
 test "records inside a long one overlap it, and leave no gap between them" {
   records = [record("long", 0, 100), record("a", 10, 5), record("b", 50, 5), record("c", 100, 5)]
-  expect problems(records) == [:overlap("long", "a"), :overlap("long", "b")]
+  expect problems_in(records) == [:overlap("long", "a"), :overlap("long", "b")]
 }
 
 test "a failure's text has every problem" {
-  failure = BadHistory { problems: problems([record("a", 5, 5), record("b", 9, 5)]) }
+  failure = BadHistory { problems: problems_in([record("a", 5, 5), record("b", 9, 5)]) }
   expect "{failure}" == "no record covers steps 0 to 4; b starts before a ends"
 }
 
@@ -68,13 +73,13 @@ test "stated totals that agree are accepted, and records can leave them out" {
 
 test "a stated total that goes down is listed" {
   records = [stating(record("a", 0, 5, 2), 10), stating(record("b", 5, 5), 5)]
-  expect problems(records) == [:wrong_total("b", 5, 15)]
-  expect "{problems(records)[0]}" == "b says 5 samples were seen, but its steps make it 15"
+  expect problems_in(records) == [:wrong_total("b", 5, 15)]
+  expect "{problems_in(records)[0]}" == "b says 5 samples were seen, but its steps make it 15"
 }
 
 test "one wrong batch size isn't blamed on the records after it" {
   records = [stating(record("a", 0, 5, 4), 10), stating(record("b", 5, 5), 15)]
-  expect problems(records) == [:wrong_total("a", 10, 20)]
+  expect problems_in(records) == [:wrong_total("a", 10, 20)]
 }
 
 const hundred_steps = record("1", 0, 100, 32)
@@ -82,23 +87,23 @@ const fifty_steps = record("2", 100, 50, 64)
 
 test "after a mistyped total, neither a right one nor one that carries it on is listed" {
   records = [stating(hundred_steps, 3000), stating(fifty_steps, each(6400, 6200))]
-  expect problems(records) == [:wrong_total("1", 3000, 3200)]
+  expect problems_in(records) == [:wrong_total("1", 3000, 3200)]
 }
 
 test "a second wrong total is told the sum of the steps" {
   records = [stating(hundred_steps, 3000), stating(fifty_steps, 6000)]
-  expect problems(records) == [:wrong_total("1", 3000, 3200), :wrong_total("2", 6000, 6400)]
+  expect problems_in(records) == [:wrong_total("1", 3000, 3200), :wrong_total("2", 6000, 6400)]
 }
 
 test "a huge wrong total doesn't make the next one too large" {
   records = [stating(hundred_steps, Int.max_value()), stating(fifty_steps, 6400)]
-  expect problems(records) == [:wrong_total("1", Int.max_value(), 3200)]
+  expect problems_in(records) == [:wrong_total("1", Int.max_value(), 3200)]
 }
 
 test "a wrong total in a record with no steps isn't blamed on the next" {
   right = each(hundred_steps, stating(hundred_steps, 3200))
   records = [right, stating(record("empty", 100, 0), 7), stating(fifty_steps, 6400)]
-  expect problems(records) == [:wrong_total("empty", 7, 3200)]
+  expect problems_in(records) == [:wrong_total("empty", 7, 3200)]
 }
 
 test "a mistake that's made again after a right total is listed again" {
@@ -107,7 +112,7 @@ test "a mistake that's made again after a right total is listed again" {
     stating(fifty_steps, 6400),
     stating(record("3", 150, 10, 64), 6840),
   ]
-  expect problems(records) == [:wrong_total("1", 3000, 3200), :wrong_total("3", 6840, 7040)]
+  expect problems_in(records) == [:wrong_total("1", 3000, 3200), :wrong_total("3", 6840, 7040)]
 }
 
 test "after a gap, the sum runs from the first total that's stated" {
@@ -116,7 +121,7 @@ test "after a gap, the sum runs from the first total that's stated" {
     stating(record("b", 10, 1), 99),
     stating(record("c", 11, 1), each(72, 100)),
   ]
-  expect problems(records) == [:gap(0, 5), :wrong_total("b", 99, 71)]
+  expect problems_in(records) == [:gap(0, 5), :wrong_total("b", 99, 71)]
 }
 
 test "attempts that differ only in what they state still give the sum" {
@@ -126,7 +131,7 @@ test "attempts that differ only in what they state still give the sum" {
     stating(record("3", 150, 10, 64), 7040),
     stating(record("4", 160, 1), 1),
   ]
-  expect problems(attempts[..] + later)
+  expect problems_in(attempts[..] + later)
     == [:overlap("1", "copy"), :wrong_total("1", 3000, 3200), :wrong_total("4", 1, 7041)]
 }
 
@@ -136,26 +141,26 @@ test "no figure is told once the sum is too large" {
     stating(record("b", 2, 1), 5),
     stating(record("c", 3, 1), 99),
   ]
-  expect problems(records) == [:too_many_samples("a")]
+  expect problems_in(records) == [:too_many_samples("a")]
 }
 
 test "totals aren't compared across a gap, but are after it" {
   records = [record("a", 0, 5), stating(record("b", 8, 2), 70), stating(record("c", 10, 1), 99)]
-  expect problems(records) == [:gap(5, 8), :wrong_total("c", 99, 71)]
+  expect problems_in(records) == [:gap(5, 8), :wrong_total("c", 99, 71)]
 }
 
 test "where a total falls across a gap, only the gap is listed" {
-  expect problems([stating(record("a", 0, 5), 5), stating(record("b", 8, 2), 3)]) == [:gap(5, 8)]
+  expect problems_in([stating(record("a", 0, 5), 5), stating(record("b", 8, 2), 3)]) == [:gap(5, 8)]
 }
 
 test "totals aren't compared across an overlap, but are after it" {
   records = [record("a", 0, 5), stating(record("b", 3, 7), 10), stating(record("c", 10, 1), 99)]
-  expect problems(records) == [:overlap("a", "b"), :wrong_total("c", 99, 11)]
+  expect problems_in(records) == [:overlap("a", "b"), :wrong_total("c", 99, 11)]
 }
 
 test "a copy of a record isn't also blamed for its total" {
   records = [stating(record("a", 0, 5), 5), stating(record("copy", 0, 5), 5)]
-  expect problems(records) == [:overlap("a", "copy")]
+  expect problems_in(records) == [:overlap("a", "copy")]
 }
 
 test "a record isn't blamed for the total of an attempt that it doesn't go on from" {
@@ -166,23 +171,23 @@ test "a record isn't blamed for the total of an attempt that it doesn't go on fr
     stating(record("next", 200, 10, 2), 320),
   ]
 
-  expect problems(each(records, records.reversed())) is [:overlap(_, _)]
+  expect problems_in(each(records, records.reversed())) is [:overlap(_, _)]
 }
 
 test "attempts whose totals are unknown aren't taken to agree" {
   attempts = [record("a", 0, 1), record("b", 0, 1, 2), record("a2", 1, 1), record("b2", 1, 1)]
   ends = [stating(record("a3", 2, 0), 2), stating(record("b3", 2, 0), 3)]
-  expect problems(attempts[..] + ends) == [:overlap("a", "b"), :overlap("a2", "b2")]
+  expect problems_in(attempts[..] + ends) == [:overlap("a", "b"), :overlap("a2", "b2")]
 }
 
 test "an overlap doesn't hide a wrong total that's plain without it" {
   records = [record("long", 0, 100), record("inner", 10, 5), stating(record("next", 100, 10), 3)]
-  expect problems(records) == [:overlap("long", "inner"), :wrong_total("next", 3, 110)]
+  expect problems_in(records) == [:overlap("long", "inner"), :wrong_total("next", 3, 110)]
 }
 
 test "a total that's too large is listed once, with its record" {
   failure = BadHistory {
-    problems: problems([record("a", 0, 2, Int.max_value()), record("b", 2, 1)]),
+    problems: problems_in([record("a", 0, 2, Int.max_value()), record("b", 2, 1)]),
   }
 
   expect "{failure}" == "a takes the total past 9223372036854775807 samples"
@@ -190,19 +195,19 @@ test "a total that's too large is listed once, with its record" {
 
 test "the gap up to the resume step starts at the furthest end, and not at the last record's" {
   records = [record("long", 0, 100), record("inner", 10, 5)]
-  expect problems(records, 150) == [:overlap("long", "inner"), :gap(100, 150)]
+  expect problems_in(records, 150) == [:overlap("long", "inner"), :gap(100, 150)]
 }
 
 test "a resume step that's inside a gap doesn't list the gap twice" {
   records = [record("a", 0, 5), record("b", 9, 0)]
-  expect problems(records, 7) == [:gap(5, 9), :ends_after_step("b", 7)]
+  expect problems_in(records, 7) == [:gap(5, 9), :ends_after_step("b", 7)]
 }
 
 test "the resume step can be as large as an Int" {
   most = Int.max_value()
   expect History([record("a", 0, most)], most).steps_done() == most
-  expect problems([record("a", 0, most)], most - 1) == [:ends_after_step("a", most - 1)]
-  expect problems([record("a", 0, most - 1)], most) == [:gap(most - 1, most)]
+  expect problems_in([record("a", 0, most)], most - 1) == [:ends_after_step("a", most - 1)]
+  expect problems_in([record("a", 0, most - 1)], most) == [:gap(most - 1, most)]
 }
 
 test "the gaps and overlaps are those that comparing every step and pair finds" (
@@ -210,7 +215,7 @@ test "the gaps and overlaps are those that comparing every step and pair finds" 
 ) {
   records = List.filled_by(spans.size, at => record("r{at}", spans[at].0, spans[at].1))
   var in_gaps = List<Int>(), overlapping = Set<Text>()
-  for found in problems(records) {
+  for found in problems_in(records) {
     if found is :gap(first_step, end_step) {
       for step in first_step..end_step { in_gaps.push(step) }
     }
@@ -303,12 +308,12 @@ test "the problems are exactly those of a plain model, in its order" (sketches: 
   }
 
   ordered = records.sorted_by(each => (each.segment.first_step, model_end(each)))
-  expect problems(records) == model_problems(ordered)
+  expect problems_in(records) == model_problems(ordered)
 
   // The steps that matter are those at and beside each record's end.
   for edge in ordered.map(each => model_end(each)) + [0] {
     for step in max(edge - 1, 0)..=edge + 1 {
-      expect problems(records, step) == model_problems(ordered, step)
+      expect problems_in(records, step) == model_problems(ordered, step)
     }
   }
 }
@@ -338,7 +343,7 @@ test "a total that's right is never blamed, however often the run went back" (
   attempts: List<Attempt>,
 ) {
   records = trained(attempts).map(saved => saved.0)
-  expect problems(each(records, records.reversed())).all(found => found is :overlap(_, _))
+  expect problems_in(each(records, records.reversed())).all(found => found is :overlap(_, _))
 }
 
 // With one batch size, every attempt that reaches a step has the same total there.
@@ -349,7 +354,7 @@ test "one wrong total is listed alone, however often the run went back" (attempt
 
     var records = saved.map(each => each.0)
     records.push(stating(Record { ..miscounted, name: "wrong" }, due + 1))
-    in_totals = problems(records).filter(found => found is not :overlap(_, _))
+    in_totals = problems_in(records).filter(found => found is not :overlap(_, _))
     expect in_totals == [:wrong_total("wrong", due + 1, due)]
   }
 }
@@ -378,10 +383,5 @@ test "each new mistake in a total is listed with the true sum, and nothing else 
     records.push(if statement == :silent { plain } else { stating(plain, counted) })
   }
 
-  expect problems(records) == expected
-}
-
-fn problems(records: [Record], resume_step: Count? = none) -> List<Problem> {
-  _ = History(records, resume_step) catch e { return e.problems }
-  []
+  expect problems_in(records) == expected
 }

@@ -1,50 +1,15 @@
 // Tests a folder's latest.checkpoint.json, through the package's public names.
 
-import file_details
 import grants
 import io
 import json
-import resumepos { BadHistory, Count, FakeRun, History, Problem, Record, Schedule, Segment }
+import resumepos { BadHistory, FakeRun, History, Record, Segment }
 
+import ./helpers/folder { answer, link, problems, put, read_run, run_folder, save }
 import ./helpers/ranges { UpToThree }
+import ./helpers/two_records { as_latest, expect_both_records_alone, first, latest, second }
 
 with resumepos
-
-pub const latest = "latest.checkpoint.json"
-
-pub const first = Record {
-  name: "1.checkpoint.json",
-  segment: Segment { first_step: 0, steps: 100, micro_batch: 32, accumulation: 1, workers: 1 },
-}
-
-pub const second = Record {
-  name: "2.checkpoint.json",
-  segment: Segment { first_step: 100, steps: 50, micro_batch: 64, accumulation: 1, workers: 1 },
-}
-
-fn as_latest(segment: Segment) -> Record { Record { name: latest, segment } }
-
-fn save(records: [Record]) {
-  run = FakeRun("run")
-  for record in records { run.save(record.name, record.segment) }
-}
-
-fn read_run(step: Count? = none) -> History { resumepos.read_history(grants.readable("run"), step) }
-
-fn problems(step: Count? = none) -> List<Problem> {
-  _ = read_run(step) catch BadHistory(e) { return e.problems }
-  []
-}
-
-fn expect_both_records_alone() {
-  history = read_run(each(some(150), none))
-  expect history.records == [first, second]
-  expect history.totals == [3200, 6400] and history.steps_done() == 150
-
-  schedule = Schedule { warmup_samples: 8000, total_samples: 100_000, decay: :linear }
-  place = history.position(schedule, 1000)
-  expect place.epoch == 6 and place.offset == 400
-}
 
 test "a copy of the newest record or of an older one is left out" {
   save([first, second, as_latest(each(second, first).segment)])
@@ -53,7 +18,7 @@ test "a copy of the newest record or of an older one is left out" {
 
 test "a link to a record is left out" {
   save([first, second])
-  file_details.make_symlink("2.checkpoint.json", "run/latest.checkpoint.json")
+  link("runs/a/{latest}", to: "2.checkpoint.json")
   expect_both_records_alone()
 }
 
@@ -67,7 +32,7 @@ test "spacing, the order of fields, nulls and a trainer's own fields make no dif
       "first_step": 100
     }
     """
-  FakeRun("run").write(latest, contents)
+  put(latest, contents)
   expect_both_records_alone()
 }
 
@@ -98,31 +63,25 @@ test "a copy under any other name is still an overlap" {
 
 test "a latest file that isn't a valid record is still malformed" {
   save([first, second])
-  FakeRun("run").write(latest, `{"first_step": 100,`)
+  put(latest, `{"first_step": 100,`)
   expect problems() is [:malformed("latest.checkpoint.json", _)]
 }
 
 test "a latest file that can't be read is still an error" {
   save([first, second, as_latest(second.segment)])
-  Fs.denied.push("run/{latest}")
+  Fs.denied.push("runs/a/{latest}")
   expect read_run() fails io.Error { path: "latest.checkpoint.json", reason: :denied, .. }
-}
-
-test "a latest link whose record is gone is still an error" {
-  save([first])
-  file_details.make_symlink("2.checkpoint.json", "run/latest.checkpoint.json")
-  expect read_run() fails io.Error { path: "latest.checkpoint.json", reason: :missing, .. }
 }
 
 test "a folder that can't be read isn't blamed on the latest file" {
   save([first, second, as_latest(second.segment)])
-  Fs.denied.push("run")
+  Fs.denied.push(run_folder)
   expect read_run() fails io.Error { path: ".", reason: :denied, .. }
 }
 
 test "a handle needn't cover the latest file" {
   save([first, second, as_latest(second.segment)])
-  handle = grants.readable_files("run", [first.name, second.name], max_file_bytes: 1000)
+  handle = grants.readable_files(run_folder, [first.name, second.name], max_file_bytes: 1000)
   expect resumepos.read_history(handle).records == [first, second]
 }
 
@@ -162,17 +121,12 @@ test "a folder with only a latest file isn't taken for a new run" {
 
 type Mishap = no_mishap | lost | copied | cut_short | wrong_total
 data UnluckyStretch { steps: UpToThree, extra_workers: UpToThree, mishap: Mishap }
-type Answer = accepted(History) | refused(List<Problem>)
-
-fn answer(step: Count?) -> Answer {
-  :accepted(read_run(step) catch BadHistory(e) { return :refused(e.problems) })
-}
 
 test "a copy of any valid record changes no answer, whatever else is in the folder" (
   stretches: List<UnluckyStretch>,
   step: UpToThree?,
 ) {
-  var run = FakeRun("run"), valid = List<Segment>(), first_step = 0
+  var run = FakeRun(run_folder), valid = List<Segment>(), first_step = 0
   for at, stretch in stretches {
     // Some names sort before the latest file's, and some after it.
     name = "{if at % 2 == 0 { "a" } else { "z" }}{at}.checkpoint.json"

@@ -1,59 +1,45 @@
 // Tests where a link in the folder may lead, through the package's public names.
 
 import file_details
-import grants
 import io
-import resumepos { BadHistory, Count, FakeRun, History, Record, Schedule, Segment }
+import resumepos { BadHistory, FakeRun, Record, Segment }
 import system
 
-import ./latest { first, latest, second }
+import ./helpers/folder { link, problems, read_run, save }
+import ./helpers/two_records { expect_both_records_alone, first, latest, second }
 
 with resumepos
 
 // Saves the records in runs/a, which is also scratch/a. Another run would follow on from them.
-fn save(records: [Record]) {
-  run = FakeRun("runs/a")
-  for record in records { run.save(record.name, record.segment) }
+fn save_with_neighbors(records: [Record]) {
+  save(records)
   FakeRun("runs/b")
     .save("3.checkpoint.json", Segment { ..second.segment, first_step: 150, steps: 10 })
   link("scratch", to: "runs")
 }
 
-fn link(path: Str, to: Str) {
-  file_details.make_symlink(system.any_path(to), system.any_path(path))
-}
-
-fn read_run(step: Count? = none) -> History {
-  resumepos.read_history(grants.readable("runs/a"), step)
-}
-
 test "a latest link whose path goes outside the folder is left out" {
-  save([first, second])
+  save_with_neighbors([first, second])
   to = each("../a/2.checkpoint.json", "/here/scratch/a/2.checkpoint.json", "../b/3.checkpoint.json")
   link("runs/a/{latest}", to)
-
-  history = read_run(each(some(150), none))
-  expect history.records == [first, second] and history.totals == [3200, 6400]
-
-  schedule = Schedule { warmup_samples: 8000, total_samples: 100_000, decay: :linear }
-  place = history.position(schedule, 1000)
-  expect place.epoch == 6 and place.offset == 400
+  expect_both_records_alone()
 }
 
 test "a lost record is a gap if the latest link to it goes outside" {
-  save([first])
+  save_with_neighbors([first])
   link("runs/a/{latest}", to: "../a/2.checkpoint.json")
   expect read_run(150) fails BadHistory { problems: [:gap(100, 150)] }
 }
 
 test "a lost record is an error if the latest link to it stays inside" {
-  save([first])
+  save_with_neighbors([first])
   link("runs/a/{latest}", to: "2.checkpoint.json")
-  expect read_run(150) fails io.Error { path: "latest.checkpoint.json", reason: :missing, .. }
+  step = each(some(150), none)
+  expect read_run(step) fails io.Error { path: "latest.checkpoint.json", reason: :missing, .. }
 }
 
 test "a link that goes outside is an error under any other name" {
-  save([first, second])
+  save_with_neighbors([first, second])
   link("runs/a/best.checkpoint.json", to: "../a/2.checkpoint.json")
   expect read_run(150) fails io.Error { path: "best.checkpoint.json", reason: :denied, .. }
 }
@@ -82,21 +68,10 @@ table End         | path: Str                | goes_outside: Bool {
   nothing_outside | "../b/gone.json"         | true
 }
 
-type Outcome = total(Count) | refused | unreadable(Text)
-
-fn outcome() -> Outcome {
-  history = read_run() catch e {
-    return match e {
-      BadHistory(_) => :refused
-      io.Error(error) => :unreadable(error.path)
-    }
-  }
-
-  :total(history.samples_seen())
-}
+fn expect_unreadable(name: Str) { expect read_run() fails io.Error(e) and e.path == name }
 
 test "a link is left out just when it's the latest file and goes outside, wherever it ends" {
-  save([first, second])
+  save_with_neighbors([first, second])
   run = FakeRun("runs/a")
   next = Segment { ..second.segment, first_step: 150, steps: 1 }
   for file in ["sub/next.json", "private.json"] { run.save(file, next) }
@@ -106,22 +81,21 @@ test "a link is left out just when it's the latest file and goes outside, wherev
 
   (name, route, end) = (each(latest, "best.checkpoint.json"), each(Route.all), each(End.all))
   link("runs/a/{name}", to: "{route.prefix}{end.path}")
-  expected: Outcome = if route.goes_outside or end.goes_outside {
-    if name == latest { :total(6400) } else { :unreadable(name) }
+  goes_outside = route.goes_outside or end.goes_outside
+  if name == latest and (goes_outside or end == :repeat) {
+    expect read_run().samples_seen() == 6400
+  } else if not goes_outside and end == :repeat {
+    expect problems() == [:overlap(second.name, name)]
+  } else if not goes_outside and end == :own_steps {
+    expect read_run().samples_seen() == 6464
   } else {
-    match end {
-      :repeat => if name == latest { :total(6400) } else { :refused }
-      :own_steps => :total(6464)
-      else => :unreadable(name)
-    }
+    expect_unreadable(name)
   }
-
-  expect outcome() == expected
 }
 
 // It may be the only record of its steps, so leaving it out could give a wrong position.
 test "a latest link to a place inside that can't be reached is an error" {
-  save([first])
+  save_with_neighbors([first])
   FakeRun("runs/a").save("sub/deep/next.json", second.segment)
   link("runs/a/{latest}", to: "sub/deep/next.json")
   closed = "runs/a/{each("sub", "sub/deep", "sub/deep/next.json")}"
@@ -131,12 +105,12 @@ test "a latest link to a place inside that can't be reached is an error" {
     file_details.chmod(system.any_path(closed), 0)
   }
 
-  expect outcome() == :unreadable(latest)
+  expect_unreadable(latest)
 }
 
 test "a latest link that can't be looked at is an error" {
-  save([first, second])
+  save_with_neighbors([first, second])
   link("runs/a/{latest}", to: each("2.checkpoint.json", "../a/2.checkpoint.json"))
   Fs.denied.push("runs/a/{latest}")
-  expect outcome() == :unreadable(latest)
+  expect_unreadable(latest)
 }

@@ -1,11 +1,10 @@
 // Tests a read while the trainer saves, through the package's public names.
 
-import file_details
-import grants
-import resumepos { BadHistory, Count, FakeRun, Problem, Record, Segment }
+import resumepos { Count, Record, Segment }
 import system { At }
 
-import ./latest { first, latest, second }
+import ./helpers/folder { Answer, answer, link, read_run, run_folder, save }
+import ./helpers/two_records { as_latest, first, latest, second }
 
 with resumepos
 
@@ -51,17 +50,16 @@ LiveDisk is Fs {
 type Refresh = copied | linked | linked_by_parent
 
 fn write_latest(folder: Str, of: Record, refresh: Refresh) {
-  path = system.any_path("{folder}/{latest}")
   match refresh {
-    :copied => FakeRun(folder).save(latest, of.segment)
-    :linked => file_details.make_symlink(system.any_path(of.name), path)
-    :linked_by_parent => file_details.make_symlink(system.any_path("../a/{of.name}"), path)
+    :copied => save([as_latest(of.segment)], folder)
+    :linked => link("{folder}/{latest}", to: of.name)
+    :linked_by_parent => link("{folder}/{latest}", to: "../a/{of.name}")
   }
 }
 
 fn start(refresh: Refresh?) {
-  for record in [first, second] { FakeRun("runs/a").save(record.name, record.segment) }
-  if refresh is some(way) { write_latest("runs/a", second, way) }
+  save([first, second])
+  if refresh is some(way) { write_latest(run_folder, second, way) }
 }
 
 // Records 3, 4 and so on each have 10 steps of 64.
@@ -75,7 +73,7 @@ fn later(number: Int) -> Record {
 // Drafts a record and its latest file, and returns the renames that put each in its place.
 fn save_at(look: Int, number: Int, refresh: Refresh) -> List<Rename> {
   record = later(number)
-  FakeRun("drafts/{number}").save(record.name, record.segment)
+  save([record], "drafts/{number}")
   write_latest("drafts/{number}", record, refresh)
   [record.name[..], latest].map(name => Rename {
     look,
@@ -84,18 +82,8 @@ fn save_at(look: Int, number: Int, refresh: Refresh) -> List<Rename> {
   })
 }
 
-type Answer = accepted(List<Record>) | refused(List<Problem>)
-
-fn read_run(step: Count?) -> Answer {
-  history = resumepos.read_history(grants.readable("runs/a"), step) catch BadHistory(bad) {
-    return :refused(bad.problems)
-  }
-
-  :accepted(history.records)
-}
-
 fn read_during(take renames: List<Rename>, step: Count?) -> Answer {
-  with Fs = LiveDisk { renames } { read_run(step) }
+  with Fs = LiveDisk { renames } { answer(step) }
 }
 
 const last_look = 16
@@ -105,16 +93,17 @@ test "a read of four records has ended by the last look" {
   refresh = each(Refresh.all)
   start(refresh)
   var disk = LiveDisk { renames: save_at(0, 3, refresh) + save_at(0, 4, refresh) }
-  expect (with Fs = edit disk { read_run(none) }) == :accepted([first, second, later(3), later(4)])
+  history = with Fs = edit disk { read_run() }
+  expect history.records == [first, second, later(3), later(4)]
   expect disk.looks <= last_look
 }
 
 test "one save during a read gives the answer from before it or after it" {
   refresh = each(Refresh.all)
   start(refresh)
-  answer = read_during(save_at(each(0..=last_look), 3, refresh), 150)
-  expect answer == :accepted([first, second])
-    or answer == :refused([:ends_after_step("3.checkpoint.json", 150)])
+  found = read_during(save_at(each(0..=last_look), 3, refresh), 150)
+  expect (found is :accepted(history) and history.records == [first, second])
+    or found == :refused([:ends_after_step("3.checkpoint.json", 150)])
 }
 
 test "two saves during a read don't make a gap" {
@@ -123,9 +112,9 @@ test "two saves during a read don't make a gap" {
   look = each(0..=last_look)
   renames = save_at(look, 3, refresh) + save_at(each(look..=last_look), 4, refresh)
   records = [first, second, later(3), later(4)]
-  expect read_during(renames, none) is :accepted(found)
-    and found.size >= 2
-    and found == records[..found.size]
+  expect read_during(renames, none) is :accepted(history)
+    and history.records.size >= 2
+    and history.records == records[..history.records.size]
 }
 
 // How many of the reader's looks go by before the trainer's next move.
@@ -142,22 +131,22 @@ test "however a trainer keeps its latest file, a read gives what its records did
   start(at_first)
   var renames = List<Rename>(), look = 0, has_latest = at_first is not none
   var records: List<Record> = [first, second]
-  for at, save in saves {
-    [saving, refreshing] = save_at(0, 3 + at, save.refresh) else never
-    look += save.before_record
+  for at, moves in saves {
+    [saving, refreshing] = save_at(0, 3 + at, moves.refresh) else never
+    look += moves.before_record
     renames.push(Rename { ..saving, look })
-    if has_latest and save.before_removal is some(pause) {
+    if has_latest and moves.before_removal is some(pause) {
       look += pause
       renames.push(Rename { look, from: refreshing.to, to: "drafts/removed" })
     }
 
-    look += save.before_refresh
+    look += moves.before_refresh
     renames.push(Rename { ..refreshing, look })
     has_latest = true
     records.push(later(3 + at))
   }
 
-  expect read_during(renames, none) is :accepted(found)
-    and found.size >= 2
-    and found == records[..found.size]
+  expect read_during(renames, none) is :accepted(history)
+    and history.records.size >= 2
+    and history.records == records[..history.records.size]
 }

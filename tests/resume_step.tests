@@ -1,8 +1,8 @@
 // Tests the step that a caller says it resumes from, through the package's public names.
 
-import grants
 import resumepos { BadHistory, Count, FakeRun, History, Problem, Record, Schedule, Segment }
 
+import ./helpers/folder { problems_of, put, read_run, run_folder, save }
 import ./helpers/ranges { UpToThree }
 
 with resumepos
@@ -21,14 +21,12 @@ const b = Record {
 fn resume(records: [Record], step: Count?) -> History {
   if each(true, false) { return History(records, step) }
 
-  run = FakeRun("run")
-  for record in records { run.save(record.name, record.segment) }
-  resumepos.read_history(grants.readable("run"), step)
+  save(records)
+  read_run(step)
 }
 
-fn problems(records: [Record], step: Count) -> List<Problem> {
-  _ = resume(records, step) catch BadHistory(e) { return e.problems }
-  []
+fn refusal(records: [Record], step: Count) -> List<Problem> {
+  problems_of(() => resume(records, step))
 }
 
 test "records that end at the step give the same position as with no step" {
@@ -38,54 +36,51 @@ test "records that end at the step give the same position as with no step" {
   expect place.epoch == 1 and place.offset == 1400
 }
 
-test "a lost newest record is a gap up to the step" {
-  expect problems([a], 150) == [:gap(100, 150)]
-}
+test "a lost newest record is a gap up to the step" { expect refusal([a], 150) == [:gap(100, 150)] }
 
 test "with no step, a lost newest record can't be noticed" {
   expect resume([a], none).samples_seen() == 3200
 }
 
 test "a folder with no records isn't a new run if the weights have been trained" {
-  expect problems([], 150) == [:gap(0, 150)]
+  expect refusal([], 150) == [:gap(0, 150)]
 }
 
 test "no records and step 0 is a new run" { expect resume([], 0).samples_seen() == 0 }
 
 test "going back to older weights lists the record to move away" {
   step = each(100, 120)
-  expect problems([a, b], step) == [:ends_after_step(b.name, step)]
+  expect refusal([a, b], step) == [:ends_after_step(b.name, step)]
 }
 
 test "every record that ends after the step is listed, in training order" {
   step = each(99, 0)
-  expect problems(each([a, b], [b, a]), step)
+  expect refusal(each([a, b], [b, a]), step)
     == [:ends_after_step(a.name, step), :ends_after_step(b.name, step)]
 }
 
 test "a wrong total comes after the gap up to the step, and before a record that ends after it" {
   records = [a, Record { ..b, segment: Segment { ..b.segment, samples_seen: 6000 } }]
   wrong_total = Problem.wrong_total(b.name, 6000, 6400)
-  expect problems(records, 200) == [:gap(150, 200), wrong_total]
-  expect problems(records, 100) == [wrong_total, :ends_after_step(b.name, 100)]
-  expect problems(records, 150) == [wrong_total]
+  expect refusal(records, 200) == [:gap(150, 200), wrong_total]
+  expect refusal(records, 100) == [wrong_total, :ends_after_step(b.name, 100)]
+  expect refusal(records, 150) == [wrong_total]
 }
 
 test "the gap up to the step comes after the earlier gaps" {
-  expect problems([b], 200) == [:gap(0, 100), :gap(150, 200)]
+  expect refusal([b], 200) == [:gap(0, 100), :gap(150, 200)]
 }
 
 test "a malformed record is listed alone, whatever the step" {
-  run = FakeRun("run")
-  run.save(b.name, b.segment)
-  run.write(a.name, `{"first_step":0,`)
-  expect resumepos.read_history(grants.readable("run"), each(200, 150, 100)) fails BadHistory {
+  save([b])
+  put(a.name, `{"first_step":0,`)
+  expect read_run(each(200, 150, 100)) fails BadHistory {
     problems: [:malformed("a.checkpoint.json", _)],
   }
 }
 
 test "a record that ends after the step is named in the failure's text" {
-  expect "{BadHistory { problems: problems([a, b], 120) }}"
+  expect "{BadHistory { problems: refusal([a, b], 120) }}"
     == "b.checkpoint.json ends after step 120, where the run is to resume"
 }
 
@@ -94,7 +89,7 @@ data LosableStretch { steps: UpToThree, extra_workers: UpToThree, is_recorded: B
 test "whichever records are lost, a run resumes where its weights are or not at all" (
   stretches: List<LosableStretch>,
 ) {
-  var run = FakeRun("run"), weights: List<(Count, Count)> = [(0, 0)]
+  var run = FakeRun(run_folder), weights: List<(Count, Count)> = [(0, 0)]
   for stretch in stretches {
     run.resize(micro_batch: 1, accumulation: 1, workers: 1 + stretch.extra_workers)
     if stretch.is_recorded { run.train(stretch.steps) } else { run.train_unrecorded(stretch.steps) }
@@ -103,7 +98,7 @@ test "whichever records are lost, a run resumes where its weights are or not at 
 
   is_complete = stretches.all(stretch => stretch.is_recorded or stretch.steps == 0)
   for (step, samples_seen) in weights {
-    history = resumepos.read_history(grants.readable("run"), step) catch BadHistory(_) {
+    history = read_run(step) catch BadHistory(_) {
       expect not (is_complete and step == run.steps_done)
       continue
     }

@@ -1,21 +1,14 @@
 // Tests the package and its fake folder as a user would, through their public names.
 
-import grants
 import io
 import json
-import resumepos { BadHistory, FakeRun, History, LastBatch, Positive, Problem, Schedule, Segment }
+import resumepos { FakeRun, LastBatch, Positive, Schedule, Segment }
 import system
 
+import ./helpers/folder { problems, read_run, run_folder }
 import ./helpers/ranges { LargeFactor }
 
 with resumepos
-
-fn read_run() -> History { resumepos.read_history(grants.readable("run")) }
-
-fn problems() -> List<Problem> {
-  _ = read_run() catch BadHistory(e) { return e.problems }
-  []
-}
 
 // Returns what's on the fake disk in the order that it was saved, even if it isn't one history.
 fn saved_segments() -> List<Segment> {
@@ -23,14 +16,14 @@ fn saved_segments() -> List<Segment> {
 }
 
 test "a new run starts at the beginning" {
-  _ = FakeRun("run")
+  _ = FakeRun(run_folder)
   plan = Schedule { warmup_samples: 10, total_samples: 100, decay: :cosine }
   place = read_run().position(plan, 7)
   expect place.phase == :warmup and place.multiplier == 0.0 and place.offset == 0
 }
 
 test "a resize sets the batch size, down as well as up" {
-  var run = FakeRun("run")
+  var run = FakeRun(run_folder)
   run.resize(micro_batch: 8, accumulation: 2, workers: 4)
   run.train(10)
   run.resize(micro_batch: 4, accumulation: 1, workers: 2)
@@ -39,7 +32,7 @@ test "a resize sets the batch size, down as well as up" {
 }
 
 test "a trained record states the run's total, lost segments included" {
-  var run = FakeRun("run")
+  var run = FakeRun(run_folder)
   run.train(100)
   run.train_unrecorded(20)
   run.train(10)
@@ -47,7 +40,7 @@ test "a trained record states the run's total, lost segments included" {
 }
 
 test "a run's records state its size and ending from when it's given them" {
-  var run = FakeRun("run")
+  var run = FakeRun(run_folder)
   run.resize(micro_batch: 30, accumulation: 1, workers: 1)
   run.train(2)
   run.use_dataset(100, :drop)
@@ -67,7 +60,7 @@ test "a run's records state its size and ending from when it's given them" {
 test "a size and an ending stay until others are given, even through a lost record" (
   changes: List<((Positive, LastBatch)?, Bool)>,
 ) {
-  var run = FakeRun("run"), expected = List<(Positive?, LastBatch?)>()
+  var run = FakeRun(run_folder), expected = List<(Positive?, LastBatch?)>()
   var latest: (Positive?, LastBatch?) = (none, none)
   for (change, is_recorded) in changes {
     if change is some((dataset_size, last_batch)) {
@@ -87,7 +80,7 @@ test "a size and an ending stay until others are given, even through a lost reco
 }
 
 test "a lost record is a gap" {
-  var run = FakeRun("run")
+  var run = FakeRun(run_folder)
   run.train(100)
   run.train_unrecorded(20)
   run.resize(micro_batch: 8, accumulation: 2, workers: 4)
@@ -96,7 +89,7 @@ test "a lost record is a gap" {
 }
 
 test "a run that went back to an older checkpoint overlaps itself" {
-  var run = FakeRun("run")
+  var run = FakeRun(run_folder)
   run.train(100)
   run.train(100)
   again = Segment { first_step: 100, steps: 150, micro_batch: 2, accumulation: 1, workers: 1 }
@@ -105,45 +98,45 @@ test "a run that went back to an older checkpoint overlaps itself" {
 }
 
 test "a second run in the same folder overlaps the first, and doesn't replace it" {
-  var first = FakeRun("run")
+  var first = FakeRun(run_folder)
   first.train(100)
-  var second = FakeRun("run")
+  var second = FakeRun(run_folder)
   second.resize(micro_batch: 2, accumulation: 1, workers: 1)
   second.train(100)
   expect problems() is [:overlap(_, _)]
 }
 
 test "a second run overlaps the first if its folder is spelled another way" {
-  var first = FakeRun("run")
+  var first = FakeRun(run_folder)
   first.train(100)
-  var second = FakeRun(each("run/", "./run"))
+  var second = FakeRun(each("runs/a/", "./runs/a"))
   second.train(7)
   expect problems() == [:overlap("2.checkpoint.json", "1.checkpoint.json")]
 }
 
 test "a record that the user's own code saves survives the training that follows" {
-  var run = FakeRun("./run")
+  var run = FakeRun("./runs/a")
   run.train(100)
   own = Segment { first_step: 100, steps: 5, micro_batch: 1, accumulation: 1, workers: 1 }
-  io.save("./run/2.checkpoint.json", json.encode(own))
+  io.save("./runs/a/2.checkpoint.json", json.encode(own))
   run.train(7)
   expect problems() == [:overlap("2.checkpoint.json", "3.checkpoint.json")]
 }
 
 test "a scripted record survives the training that follows" {
-  var run = FakeRun("run")
+  var run = FakeRun(run_folder)
   run.write("1.checkpoint.json", `{"first_step":0,`)
   run.train(100)
   expect problems() is [:malformed("1.checkpoint.json", _)]
 }
 
 test "a record that was cut short is malformed" {
-  FakeRun("run").write("1.checkpoint.json", `{"first_step":0,`)
+  FakeRun(run_folder).write("1.checkpoint.json", `{"first_step":0,`)
   expect problems() is [:malformed("1.checkpoint.json", _)]
 }
 
 test "a long run is quick to script" {
-  var run = FakeRun("run")
+  var run = FakeRun(run_folder)
   for _ in 0..50_000 { run.train(1) }
   expect Fs.files.size == 50_000
 }
@@ -151,7 +144,7 @@ test "a long run is quick to script" {
 type Action = train(u16) | resize(LargeFactor, LargeFactor, LargeFactor)
 
 test "any run of segments and resizes reads back as it was trained" (actions: List<Action>) {
-  var run = FakeRun("run"), totals = List<Int>()
+  var run = FakeRun(run_folder), totals = List<Int>()
   for action in actions {
     match action {
       :train(steps) => {
@@ -175,7 +168,7 @@ data ScriptedStretch {
 
 // This keeps its own count, since the fake's would agree with the fake's mistakes.
 test "each trained record holds just what was scripted" (stretches: List<ScriptedStretch>) {
-  var run = FakeRun("run"), expected = List<Segment>(), first_step = 0, samples_seen = 0
+  var run = FakeRun(run_folder), expected = List<Segment>(), first_step = 0, samples_seen = 0
   for stretch in stretches {
     steps: Int = stretch.steps
     (micro_batch, accumulation, workers) = stretch.batch
@@ -199,7 +192,7 @@ type Number = Int where 1 <= it <= 4
 type Event = train | lose_record | start_again | write(Number)
 
 test "training adds one record, and leaves every other file as it was" (events: List<Event>) {
-  var run = FakeRun("run")
+  var run = FakeRun(run_folder)
   for event in events {
     match event {
       :train => {
@@ -210,7 +203,7 @@ test "training adds one record, and leaves every other file as it was" (events: 
         expect before.all((path, contents) => after.get(path) == contents)
       }
       :lose_record => run.train_unrecorded(1)
-      :start_again => run = FakeRun("run")
+      :start_again => run = FakeRun(run_folder)
       :write(number) => run.write("{number}.checkpoint.json", "scripted")
     }
   }
@@ -268,5 +261,5 @@ test "a file that's put on the disk by hand, under the run's own spelling, isn't
   var run = FakeRun(folder)
   Fs.files["{folder}/1.checkpoint.json"] = []
   run.train(1)
-  expect problems() is [:malformed("1.checkpoint.json", _)]
+  expect problems(folder: "run") is [:malformed("1.checkpoint.json", _)]
 }

@@ -1,20 +1,14 @@
-import system { FakeDisk }
+// Tests which files are read as records, and which are valid, through the package's public names.
 
-import ./segment { LastBatch }
+import io
+import resumepos { LastBatch }
 
-with Fs, Disk, FileInfo, FileControl = FakeDisk.new()
+import ./helpers/folder { problems, put, read_run }
+
+with resumepos
 
 const first = `{"first_step":0,"steps":10,"micro_batch":8,"accumulation":2,"workers":4}`
 const second = `{"first_step":10,"steps":5,"micro_batch":4,"accumulation":1,"workers":2}`
-
-fn put(name: Str, contents: Str) { Fs.files["run/{name}"] = copy contents.bytes }
-
-fn read_run() -> History { read_history(grants.readable("run")) }
-
-fn problems() -> List<Problem> {
-  _ = read_run() catch BadHistory(e) { return e.problems }
-  []
-}
 
 test "only the folder's own records are read, and nothing is changed" {
   put("9.checkpoint.json", first)
@@ -277,7 +271,7 @@ test "every malformed record is listed, with its reason" {
 test "a last record that can't be read doesn't shorten the run" {
   put("a.checkpoint.json", first)
   put("b.checkpoint.json", second)
-  Fs.denied.push("run/b.checkpoint.json")
+  Fs.denied.push("runs/a/b.checkpoint.json")
   expect read_run() fails io.Error { path: "b.checkpoint.json", reason: :denied, .. }
 }
 
