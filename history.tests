@@ -180,6 +180,18 @@ test "attempts whose totals are unknown aren't taken to agree" {
   expect problems_in(attempts[..] + ends) == [:overlap("a", "b"), :overlap("a2", "b2")]
 }
 
+test "a record with no steps doesn't settle which attempt the run went on from" {
+  records = [
+    hundred_steps,
+    record("1b", 0, 100, 64),
+    stating(record("empty", 100, 0), 3200),
+    stating(fifty_steps, 9600),
+    stating(record("3", 150, 10, 64), 10_000),
+  ]
+
+  expect problems_in(records, 160) == [:overlap("1", "1b"), :wrong_total("3", 10_000, 10_240)]
+}
+
 test "an overlap doesn't hide a wrong total that's plain without it" {
   records = [record("long", 0, 100), record("inner", 10, 5), stating(record("next", 100, 10), 3)]
   expect problems_in(records) == [:overlap("long", "inner"), :wrong_total("next", 3, 110)]

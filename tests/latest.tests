@@ -3,11 +3,13 @@
 import grants
 import io
 import json
-import resumepos { BadHistory, FakeRun, History, Record, Segment }
+import resumepos { BadHistory, FakeRun, History, Loader, Record, Schedule, Segment }
 
 import ./helpers/folder { answer, link, problems, put, read_run, run_folder, save }
 import ./helpers/ranges { UpToThree }
-import ./helpers/two_records { as_latest, expect_both_records_alone, first, latest, second }
+import ./helpers/two_records {
+  as_latest, broken, expect_both_records_alone, first, latest, second, why_broken,
+}
 
 with resumepos
 
@@ -117,6 +119,63 @@ test "steps that only the latest file records aren't lost" {
 test "a folder with only a latest file isn't taken for a new run" {
   save([as_latest(second.segment)])
   expect problems() == [:gap(0, 100)]
+}
+
+test "a copy of a malformed record is malformed too" {
+  save([first])
+  for name in [second.name[..], latest] { put(name, broken) }
+  expect problems() == [:malformed(second.name, why_broken), :malformed(latest, why_broken)]
+}
+
+test "a latest file that repeats no record has its total and its end checked" {
+  save([
+    Record { ..first, segment: Segment { ..first.segment, samples_seen: 3000 } },
+    as_latest(Segment { ..second.segment, samples_seen: 6000 }),
+  ])
+
+  expect problems(100) == [
+    :wrong_total(first.name, 3000, 3200),
+    :wrong_total(latest, 6000, 6400),
+    :ends_after_step(latest, 100),
+  ]
+}
+
+test "a run that drops is planned from its records, and not from a repeat" {
+  records = [first, second].map(record => Record {
+    ..record,
+    segment: Segment { ..record.segment, dataset_size: 1000, last_batch: :drop },
+  })
+
+  save(records + [as_latest(records[1].segment)])
+  schedule = Schedule { warmup_samples: 8000, total_samples: 100_000, decay: :linear }
+  loader = Loader {
+    dataset_size: 1000,
+    last_batch: :drop,
+    micro_batch: 16,
+    accumulation: 2,
+    workers: 3,
+  }
+
+  plan = read_run(150).plan(schedule, loader)
+  expect plan.position.epoch == 6
+    and plan.position.offset == 512
+    and plan.position.multiplier == 0.8
+  expect [0, 1, 2].map(worker => plan.skip_for(worker)) == [171, 171, 170]
+  expect plan.steps_in_epoch == 5
+  expect plan.steps_to_finish_warmup == 17 and plan.steps_to_finish_schedule == 975
+}
+
+test "the latest file takes its place by name among files that are at fault in the same way" {
+  other = each("a.checkpoint.json", "z.checkpoint.json")
+  (earlier, later) = (min(other, latest), max(other, latest))
+  save([Record { ..first, name: other }, as_latest(Segment { ..first.segment, workers: 2 })])
+  expect problems() == [:overlap(earlier, later)]
+
+  for name in [other, latest] { put(name, broken) }
+  expect problems() == [:malformed(earlier, why_broken), :malformed(later, why_broken)]
+
+  for name in [other, latest] { Fs.denied.push("runs/a/{name}") }
+  expect read_run() fails io.Error(e) and e.path == earlier
 }
 
 type Mishap = no_mishap | lost | copied | cut_short | wrong_total

@@ -5,8 +5,10 @@ import io
 import resumepos { BadHistory, FakeRun, Record, Segment }
 import system
 
-import ./helpers/folder { link, problems, read_run, save }
-import ./helpers/two_records { expect_both_records_alone, first, latest, second }
+import ./helpers/folder { link, problems, put, read_run, save }
+import ./helpers/two_records {
+  broken, expect_both_records_alone, first, latest, second, why_broken,
+}
 
 with resumepos
 
@@ -112,5 +114,31 @@ test "a latest link that can't be looked at is an error" {
   save_with_neighbors([first, second])
   link("runs/a/{latest}", to: each("2.checkpoint.json", "../a/2.checkpoint.json"))
   Fs.denied.push("runs/a/{latest}")
+  expect_unreadable(latest)
+}
+
+test "a folder with only a latest link that goes outside has no records" {
+  save([])
+  link("runs/a/{latest}", to: "../a/2.checkpoint.json")
+  expect read_run().records.is_empty()
+  expect problems(150) == [:gap(0, 150)]
+}
+
+test "a latest link to itself is an error" {
+  save([first, second])
+  link("runs/a/{latest}", to: latest)
+  expect_unreadable(latest)
+}
+
+test "a latest link that goes outside isn't listed beside a malformed record" {
+  save([second])
+  put(first.name, broken)
+  link("runs/a/{latest}", to: "../a/2.checkpoint.json")
+  expect problems() == [:malformed(first.name, why_broken)]
+}
+
+test "a latest link whose record is gone is an error, even beside a malformed record" {
+  put(first.name, broken)
+  link("runs/a/{latest}", to: "2.checkpoint.json")
   expect_unreadable(latest)
 }

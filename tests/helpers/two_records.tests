@@ -16,6 +16,10 @@ pub const second = Record {
   segment: Segment { first_step: 100, steps: 50, micro_batch: 64, accumulation: 1, workers: 1 },
 }
 
+// A file that isn't JSON, and the reason that it's given.
+pub const broken = `{"loss": NaN, "steps": ?}`
+pub const why_broken = "must be JSON, but has a syntax error at byte 23"
+
 pub fn as_latest(segment: Segment) -> Record { Record { name: latest, segment } }
 
 pub fn expect_both_records_alone() {
