@@ -5,10 +5,10 @@ import io
 import json
 import system
 
+import ./decoding { decode }
 import ./history { History }
 import ./problem { BadHistory, Problem }
 import ./segment { Count, Record, Segment }
-import ./syntax { reason_in }
 
 // Other files, such as weights and settings, can share the folder and are never opened.
 pub const record_suffix = ".checkpoint.json"
@@ -123,13 +123,8 @@ fn read_records(folder: grants.Readable) -> List<Record> {
     if not name.ends_with(record_suffix) { continue }
 
     written = if name == latest_name { latest.contents() else continue } else { folder.read(name) }
-
-    // Python writes NaN and Infinity. They become text, since null would pass for no stated total.
-    contents = json.make_strict(written, :text)
-
-    // Trainers may add fields of their own, but a field that's given twice has no one meaning.
-    segment = json.decode_strict<Segment>(contents, ignores_unknown_names: true) catch e {
-      problems.push(:malformed(name, reason_in(written, e)))
+    segment = decode(written) catch e {
+      problems.push(:malformed(name, e.reason))
       continue
     }
 
