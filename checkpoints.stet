@@ -6,49 +6,14 @@ import json
 import system
 
 import ./decoding { decode }
-import ./history { History }
 import ./problem { BadHistory, Problem }
-import ./segment { Count, Record, Segment }
+import ./segment { Record, Segment }
 
 // Other files, such as weights and settings, can share the folder and are never opened.
 pub const record_suffix = ".checkpoint.json"
 
 // Trainers refresh this file at each save, as a copy of a record or a link to one.
 const latest_name = "latest.checkpoint.json"
-
-pub fn read_history(folder: grants.Readable, resume_step: Count? = none) -> History
-    fails BadHistory | io.Error {
-  claim never panics
-
-  // The history has every record that was read but a repeat in the latest file, and no others.
-  claim if succeeds {
-    any read_records(_) returned records { is_permutation(result.records, without_repeat(records)) }
-  }
-
-  // No file's steps are lost, even if only the latest file records them.
-  claim if succeeds {
-    any read_records(_) returned records {
-      every record in records {
-        any kept in result.records { kept.segment == record.segment }
-      }
-    }
-  }
-
-  // The step does for a folder just what it does for a list of those records.
-  claim before History.new(kept, step) {
-    step == resume_step and any read_records(_) returned records { kept == without_repeat(records) }
-  }
-
-  claim if succeeds {
-    any History.new(_, _) returned found { identical(result, found) }
-  }
-
-  claim if succeeds and resume_step is some(step) { result.steps_done() == step }
-  claim fails == (read_records failed or History.new failed)
-  claim if fails BadHistory(bad) { not bad.problems.is_empty() }
-
-  History(without_repeat(read_records(folder)), resume_step)
-}
 
 // Leaves out the latest file if it repeats another record. If it doesn't, it either contradicts the
 // others or is the only record of its steps, and leaving it out would give a wrong position.
@@ -79,9 +44,7 @@ fn is_repeat(record: Record, records: [Record]) -> Bool {
 }
 
 // Malformed records are listed on their own, since the steps that they cover would look like gaps.
-fn read_records(folder: grants.Readable) -> List<Record> {
-  claim before grants.Readable.read(_, name, _) { name.ends_with(record_suffix) }
-
+pub fn read_records(folder: grants.Readable) -> List<Record> {
   // A trainer's own fields can be of any size.
   claim before grants.Readable.read(_, _, max_bytes) { max_bytes == system.no_limit }
 

@@ -6,7 +6,7 @@ pub module
 import grants
 import io
 
-import ./checkpoints
+import ./checkpoints { read_records, without_repeat }
 import ./history
 import ./loader
 import ./plan
@@ -66,14 +66,32 @@ pub fn read_history(folder: grants.Readable, resume_step: Count? = none) -> Hist
   // A history is never ahead of the caller's weights, or behind them.
   claim if succeeds and resume_step is some(step) { result.steps_done() == step }
 
-  // What's proved of checkpoints.read_history holds for this too.
-  claim never panics
-  claim before checkpoints.read_history(_, step) { step == resume_step }
-  claim fails == (checkpoints.read_history failed)
-  claim if fails BadHistory(bad) { not bad.problems.is_empty() }
+  // The history has every record that was read but a repeat in the latest file, and no others.
   claim if succeeds {
-    any checkpoints.read_history(_, _) returned found { identical(result, found) }
+    any read_records(_) returned records { is_permutation(result.records, without_repeat(records)) }
   }
 
-  checkpoints.read_history(folder, resume_step)
+  // No file's steps are lost, even if only the latest file records them.
+  claim if succeeds {
+    any read_records(_) returned records {
+      every record in records {
+        any kept in result.records { kept.segment == record.segment }
+      }
+    }
+  }
+
+  // The step does for a folder just what it does for a list of those records.
+  claim before History.new(kept, step) {
+    step == resume_step and any read_records(_) returned records { kept == without_repeat(records) }
+  }
+
+  claim if succeeds {
+    any History.new(_, _) returned found { identical(result, found) }
+  }
+
+  claim never panics
+  claim fails == (read_records failed or History.new failed)
+  claim if fails BadHistory(bad) { not bad.problems.is_empty() }
+
+  History(without_repeat(read_records(folder)), resume_step)
 }
