@@ -1,8 +1,8 @@
 // Rules about whole histories. This file is only here for its proofs.
 
-import ./checkpoints { is_latest, without_repeat }
 import ./epochs { feed_of, spot_after }
 import ./history { History, last_step_counts_all }
+import ./latest { is_latest, without_repeat }
 import ./loader { Loader }
 import ./plan { Plan, all_are_dealt, dealt_to }
 import ./problem { follow_on }

@@ -6,8 +6,9 @@ pub module
 import grants
 import io
 
-import ./checkpoints { read_records, without_repeat }
+import ./checkpoints { read_records }
 import ./history
+import ./latest { without_repeat }
 import ./loader
 import ./plan
 import ./position
