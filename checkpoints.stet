@@ -4,87 +4,113 @@ import grants
 import json
 import system
 
-import ./decoding { decode }
-import ./latest { Latest, latest_name, read_latest }
-import ./problem { BadHistory, Problem }
+import ./latest { Latest, is_latest, latest_name, read_latest, without_left_out }
+import ./record_file { RecordFile, contents_of, match_up, records_in }
 import ./segment { Record, Segment }
 
 // Other files, such as weights and settings, can share the folder and are never opened.
 pub const record_suffix = ".checkpoint.json"
 
-// Malformed records are listed on their own, since the steps that they cover would look like gaps.
 pub fn read_records(folder: grants.Readable) -> List<Record> {
+  // There's a record for every file but a latest file that's left out, and there are no others.
+  claim if succeeds {
+    any read_files(_) returned files { match_up(result, without_left_out(files)) }
+  }
+
+  // No file's steps are lost, even if only the latest file records them.
+  claim if succeeds {
+    any read_files(_) returned files {
+      every file in files {
+        if file.contents is :valid(segment) {
+          any record in result { record.segment == segment }
+        }
+      }
+    }
+  }
+
+  // The folder is refused when the disk or the JSON reader refuses something, and only then.
+  claim fails == (read_files failed or json.decode_strict<Segment> failed)
+
+  records_in(without_left_out(read_files(folder)))
+}
+
+fn read_files(folder: grants.Readable) -> List<RecordFile> {
   // A trainer's own fields can be of any size.
   claim before grants.Readable.read(_, _, max_bytes) { max_bytes == system.no_limit }
 
   // No record is skipped or counted twice, whatever its name is and however many there are.
   claim if succeeds {
-    any read_latest(_) returned latest {
-      any grants.Readable.list_names(_, place) returned names {
-        place == "." and result.map(record => record.name) == record_names(names, latest)
-      }
+    any grants.Readable.list_names(_, path) returned names {
+      path == "." and result.map(file => file.name) == record_names(names)
     }
   }
 
   // Each has what the JSON reader found in the whole of its own file.
   claim if succeeds {
-    every record in result { was_in_its_file(record) }
+    every file in result {
+      if file.contents is :valid(segment) { was_in_file(file.name, segment) }
+    }
   }
 
-  // The folder is refused when the disk or the JSON reader refuses something, and only then.
+  // None goes unread but a latest file that wasn't there yet, or goes outside.
+  claim if succeeds {
+    every file in result {
+      if file.contents is :unread {
+        is_latest(file) and read_latest returned :absent | :goes_outside
+      }
+    }
+  }
+
+  // The JSON reader decides what's malformed, and the disk decides what's an error.
+  claim if succeeds {
+    result.any(file => file.contents is :malformed(_)) == (json.decode_strict<Segment> failed)
+  }
+
   claim fails
     == (grants.Readable.list_names(_, ".") failed
       or (any grants.Readable.read(_, name, _) failed { name != "latest.checkpoint.json" })
-      or listed_latest_was_unreadable()
-      or json.decode_strict<Segment> failed)
-
-  // A refusal always says why.
-  claim if fails BadHistory(bad) { not bad.problems.is_empty() }
+      or listed_latest_was_unreadable())
 
   // A trainer saves a record before it refreshes the latest file. So as long as that file is read
   // first, the listing has the record that it repeats.
   latest = read_latest(folder)
+  names = list_records(folder)
 
-  var records = List<Record>(), problems = List<Problem>()
-  names = folder.list_names(".")
+  var files = List<RecordFile>()
   for at, name in names {
-    invariant if problems.is_empty() {
-      records.map(record => record.name) == record_names(names[..at], latest)
-    }
+    invariant files.map(file => file.name) == names[..at]
 
-    if not name.ends_with(record_suffix) { continue }
-
-    written = if name == latest_name { latest.contents() else continue } else { folder.read(name) }
-    segment = decode(written) catch e {
-      problems.push(:malformed(name, e.reason))
-      continue
-    }
-
-    records.push(Record { name, segment })
+    files.push(read_file(folder, name, latest))
   }
 
-  if not problems.is_empty() { fail BadHistory { problems } }
-  records
+  files
+}
+
+fn list_records(folder: grants.Readable) -> List<Text> {
+  folder.list_names(".").filter(name => name.ends_with(record_suffix))
+}
+
+// The latest file isn't read a second time, since by now it may be newer than the listing.
+fn read_file(folder: grants.Readable, name: Str, latest: Latest) -> RecordFile {
+  contents = if name == latest_name { latest.contents() } else { contents_of(folder.read(name)) }
+  RecordFile { name, contents }
 }
 
 // The suffix is spelled out again, so that a change to record_suffix doesn't change the claim too.
-spec fn record_names(names: [Text], latest: Latest) -> [Text] {
-  names.filter(
-    name => name.ends_with(".checkpoint.json")
-      and not (name == "latest.checkpoint.json" and latest is :absent | :goes_outside)
-  )
+spec fn record_names(names: [Text]) -> [Text] {
+  names.filter(name => name.ends_with(".checkpoint.json"))
 }
 
 spec fn listed_latest_was_unreadable() -> Bool {
-  read_latest returned :unreadable(_) and any grants.Readable.list_names(_, place) returned names {
-    place == "." and names.has("latest.checkpoint.json")
+  read_latest returned :unreadable(_) and any grants.Readable.list_names(_, path) returned names {
+    path == "." and names.has("latest.checkpoint.json")
   }
 }
 
-spec fn was_in_its_file(record: Record) -> Bool {
-  any grants.Readable.read(_, name, _) returned contents {
-    name == record.name and any json.decode_strict<Segment>(source, _, _) returned segment {
-      source == json.make_strict(contents, :text) and segment == record.segment
+spec fn was_in_file(name: Text, segment: Segment) -> Bool {
+  any grants.Readable.read(_, opened, _) returned written {
+    opened == name and any json.decode_strict<Segment>(source, _, _) returned decoded {
+      source == json.make_strict(written, :text) and decoded == segment
     }
   }
 }

@@ -3,10 +3,55 @@
 import grants
 import io
 
-import ./segment { Record }
+import ./record_file { Contents, RecordFile, contents_of }
 
 // Trainers refresh this file at each save, as a copy of a record or a link to one.
 pub const latest_name = "latest.checkpoint.json"
+
+// Returns the files that count. This is the only place where one is left out.
+pub fn without_left_out(files: [RecordFile]) -> List<RecordFile> {
+  // Whatever was read is still there to be counted, or to be listed in a problem.
+  claim every file in files {
+    file.contents is :unread or any kept in result { kept.contents == file.contents }
+  }
+
+  // Nothing is added, and a latest file that wasn't read never counts.
+  claim every kept in result {
+    files.has(kept) and not (is_latest(kept) and kept.contents is :unread)
+  }
+
+  // No other name is special.
+  claim every file in files { is_latest(file) or result.has(file) }
+
+  // A latest file that says anything new is a record like the rest.
+  spec repeats = any latest in files {
+    is_latest(latest)
+      and latest.contents is :valid(_)
+      and any other in files { not is_latest(other) and other.contents == latest.contents }
+  }
+
+  claim if not repeats {
+    result == files.filter(file => not (is_latest(file) and file.contents is :unread))
+  }
+
+  files.filter(file => not is_left_out(file, files))
+}
+
+fn is_left_out(file: RecordFile, files: [RecordFile]) -> Bool {
+  if file.name != latest_name { return false }
+
+  match file.contents {
+    // It usually repeats a record. If it doesn't, it either contradicts the others or is the only
+    // record of its steps, and leaving it out would give a wrong position.
+    :valid(_) => files.any(other => other.name != latest_name and other.contents == file.contents)
+    // It wasn't there yet, or is a link that goes outside.
+    :unread => true
+    :malformed(_) => false
+  }
+}
+
+// The name is spelled out again, so that a change to latest_name doesn't change the claims too.
+pub spec fn is_latest(file: RecordFile) -> Bool { file.name == "latest.checkpoint.json" }
 
 // What a look at the latest file found.
 pub type Latest =
@@ -18,10 +63,10 @@ pub type Latest =
   // folder or a name that the handle doesn't cover.
   | unreadable(io.Error)
 
-pub fn Latest.contents(self) -> List<u8>? {
+pub fn Latest.contents(self) -> Contents {
   match self {
-    :found(contents) => contents
-    :absent | :goes_outside => none
+    :found(written) => contents_of(written)
+    :absent | :goes_outside => :unread
     :unreadable(e) => fail e
   }
 }
@@ -74,34 +119,3 @@ fn can_list_every_subfolder(folder: grants.Readable) -> Bool {
   _ = folder.walk(_ => true) catch _ { return false }
   true
 }
-
-// Leaves out the latest file if it repeats another record. If it doesn't, it either contradicts the
-// others or is the only record of its steps, and leaving it out would give a wrong position.
-pub fn without_repeat(records: [Record]) -> List<Record> {
-  // Every segment is still there to be counted, or to be listed in a problem.
-  claim every record in records {
-    any kept in result { kept.segment == record.segment }
-  }
-
-  // No other name is special.
-  claim every record in records { is_latest(record) or result.has(record) }
-  claim if not records.any(is_latest) { result == records }
-
-  // A latest file that says anything new is a record like the rest.
-  spec repeats = any latest in records {
-    is_latest(latest)
-      and any other in records { not is_latest(other) and other.segment == latest.segment }
-  }
-
-  claim if not repeats { result == records }
-
-  records.filter(record => not is_repeat(record, records))
-}
-
-fn is_repeat(record: Record, records: [Record]) -> Bool {
-  record.name == latest_name
-    and records.any(other => other.name != latest_name and other.segment == record.segment)
-}
-
-// This name is spelled out again too.
-pub spec fn is_latest(record: Record) -> Bool { record.name == "latest.checkpoint.json" }

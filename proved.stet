@@ -2,10 +2,11 @@
 
 import ./epochs { feed_of, spot_after }
 import ./history { History, last_step_counts_all }
-import ./latest { is_latest, without_repeat }
+import ./latest { is_latest, without_left_out }
 import ./loader { Loader }
 import ./plan { Plan, all_are_dealt, dealt_to }
 import ./problem { follow_on }
+import ./record_file { RecordFile }
 import ./schedule { Schedule }
 import ./segment { Count, Positive, Record, Segment, all_carry, samples_in, steps_in }
 
@@ -182,19 +183,19 @@ pub proof fn the_step_only_refuses(records: [Record], resume_step: Count) {
   }
 }
 
-// Wherever a copy of a record comes in the folder's listing as the latest file, History.new is
-// given just what it would be without it. So the history or the problems are the same.
+// Wherever a copy of a valid record comes in the folder's listing as the latest file, the files
+// that count are just those that would without it. So the history or the problems are the same.
 pub proof fn a_repeat_changes_nothing(
-  listed: [Record],
-  before: [Record],
-  latest: Record,
-  after: [Record],
+  listed: [RecordFile],
+  before: [RecordFile],
+  latest: RecordFile,
+  after: [RecordFile],
 ) {
-  require listed == before + [latest] + after, is_latest(latest)
-  require every record in before + after { not is_latest(record) }
-  require any record in before + after { record.segment == latest.segment }
+  require listed == before + [latest] + after, is_latest(latest), latest.contents is :valid(_)
+  require every file in before + after { not is_latest(file) }
+  require any file in before + after { file.contents == latest.contents }
 
-  claim without_repeat(listed) == before + after
+  claim without_left_out(listed) == before + after
 }
 
 // No step is counted twice or left out, and none is counted that the run hasn't reached.

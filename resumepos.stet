@@ -8,7 +8,6 @@ import io
 
 import ./checkpoints { read_records }
 import ./history
-import ./latest { without_repeat }
 import ./loader
 import ./plan
 import ./position
@@ -54,8 +53,8 @@ pub fn read_history(folder: grants.Readable, resume_step: Count? = none) -> Hist
   claim before grants.Readable.read(_, name, _) {
     name == "latest.checkpoint.json"
       or (name.ends_with(".checkpoint.json")
-        and any grants.Readable.list_names(_, place) returned names {
-          place == "." and names.has(name)
+        and any grants.Readable.list_names(_, path) returned names {
+          path == "." and names.has(name)
         })
   }
 
@@ -67,23 +66,14 @@ pub fn read_history(folder: grants.Readable, resume_step: Count? = none) -> Hist
   // A history is never ahead of the caller's weights, or behind them.
   claim if succeeds and resume_step is some(step) { result.steps_done() == step }
 
-  // The history has every record that was read but a repeat in the latest file, and no others.
+  // The history has every record that was read, and no others.
   claim if succeeds {
-    any read_records(_) returned records { is_permutation(result.records, without_repeat(records)) }
-  }
-
-  // No file's steps are lost, even if only the latest file records them.
-  claim if succeeds {
-    any read_records(_) returned records {
-      every record in records {
-        any kept in result.records { kept.segment == record.segment }
-      }
-    }
+    any read_records(_) returned records { is_permutation(result.records, records) }
   }
 
   // The step does for a folder just what it does for a list of those records.
-  claim before History.new(kept, step) {
-    step == resume_step and any read_records(_) returned records { kept == without_repeat(records) }
+  claim before History.new(given, step) {
+    step == resume_step and any read_records(_) returned records { given == records }
   }
 
   claim if succeeds {
@@ -94,5 +84,5 @@ pub fn read_history(folder: grants.Readable, resume_step: Count? = none) -> Hist
   claim fails == (read_records failed or History.new failed)
   claim if fails BadHistory(bad) { not bad.problems.is_empty() }
 
-  History(without_repeat(read_records(folder)), resume_step)
+  History(read_records(folder), resume_step)
 }
