@@ -1,15 +1,16 @@
 // A run's records in the order that they were trained, and the samples seen after each.
 
+import ./coverage { late_problems, step_problems }
 import ./cursor { Cursor }
 import ./epochs { spot_after }
+import ./good_history { add_up, follow_on }
 import ./loader { Loader }
 import ./plan { Plan, is_fewest, plan_at }
 import ./position { Position, position_at }
-import ./problem {
-  BadHistory, add_up, blames_fairly, follow_on, late_problems, step_problems, total_problems,
-}
+import ./problem { BadHistory }
 import ./schedule { Schedule }
 import ./segment { Count, Positive, Record, all_carry, samples_in, steps_in }
+import ./totals { blames_fairly, total_problems }
 
 pub type History {
   pub readonly records: List<Record>,

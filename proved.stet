@@ -1,11 +1,11 @@
 // Rules about whole histories. This file is only here for its proofs.
 
 import ./epochs { feed_of, spot_after }
+import ./good_history { follow_on }
 import ./history { History, last_step_counts_all }
 import ./latest { is_latest, without_left_out }
 import ./loader { Loader }
 import ./plan { Plan, all_are_dealt, dealt_to }
-import ./problem { follow_on }
 import ./record_file { RecordFile }
 import ./schedule { Schedule }
 import ./segment { Count, Positive, Record, Segment, all_carry, samples_in, steps_in }
