@@ -9,6 +9,7 @@ import ./segment { Count, Record, steps_in }
 pub fn step_problems(records: [Record], resume_step: Count?) -> List<Problem> {
   claim result.is_empty()
     == (follow_on(records) and if resume_step is some(step) { step <= steps_in(records) })
+  claim every problem in result { problem is :gap(_, _) | :overlap(_, _) }
 
   // One long record can overlap several, so each is compared with the one that reaches furthest.
   var problems = List<Problem>(), covered: Count = 0, furthest = ""
@@ -33,6 +34,7 @@ pub fn step_problems(records: [Record], resume_step: Count?) -> List<Problem> {
 // Lists the records that end after the resume step, in the order that they're given.
 pub fn late_problems(records: [Record], resume_step: Count) -> List<Problem> {
   claim result.is_empty() == every record in records { record.segment.end_step() <= resume_step }
+  claim every problem in result { problem is :ends_after_step(_, _) }
 
   late = records.filter(record => record.segment.end_step() > resume_step)
   late.map(record => Problem.ends_after_step(record.name, resume_step))

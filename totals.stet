@@ -2,7 +2,7 @@
 
 import ./good_history { add_up, follow_on, start_due }
 import ./problem { Problem }
-import ./segment { Count, Record, samples_in }
+import ./segment { Count, Record, Segment, samples_in }
 
 // Lists the totals that are wrong or too large, in records that are in training order.
 pub fn total_problems(records: [Record]) -> List<Problem> {
@@ -11,11 +11,9 @@ pub fn total_problems(records: [Record]) -> List<Problem> {
     every problem in result { blames_fairly(problem, records) }
   }
 
-  // A record goes on from the total at its first step. That's disputed if several records' steps
-  // end there, unless they're known to agree, since nothing says which of them the run went on
-  // from.
-  var problems = List<Problem>(), total_at = Map<Count, Total>(), disputed = Set<Count>()
-  total_at[0] = :known(0, 0)
+  // A record goes on from the total at its first step.
+  var problems = List<Problem>(), total_at = Map<Count, Total>()
+  total_at[0] = :known(sum: 0, slip: 0)
   for at, record in records {
     invariant if follow_on(records) { problems.is_empty() == add_up(records[..at]) }
     invariant if follow_on(records) {
@@ -24,7 +22,7 @@ pub fn total_problems(records: [Record]) -> List<Problem> {
 
     invariant if follow_on(records) {
       match total_at.get(start_due(records, at)) {
-        some(:known(sum, some(slip))) =>
+        some(:known(sum, slip)) =>
           sum == samples_in(records[..at]) and (slip == 0 or not problems.is_empty())
         some(:too_large) => not problems.is_empty()
         else => false
@@ -32,73 +30,95 @@ pub fn total_problems(records: [Record]) -> List<Problem> {
     }
 
     invariant if follow_on(records) {
-      disputed.is_empty() and every step: Count {
+      every step: Count {
         if total_at.has(step) { step <= start_due(records, at) }
       }
     }
 
+    segment = record.segment
+    before = total_at.get(segment.first_step) else :unknown
+
     // A record with no steps can't settle a dispute, since it may belong to either side.
-    (first_step, end_step) = (record.segment.first_step, record.segment.end_step())
-    if end_step == first_step and disputed.has(first_step) { continue }
+    if segment.steps == 0 and before.is_disputed_at(segment.first_step) { continue }
 
-    var total = total_at.get(first_step) else :unknown
-    if total is :known(before, slip) {
-      total = if record.segment.total_after(before) is some(sum) {
-        :known(sum, slip)
-      } else {
-        :too_large
-      }
-
-      if total is :too_large { problems.push(:too_many_samples(record.name)) }
-    }
-
-    // One mistake isn't blamed on the later records that only carry it on.
-    if record.segment.samples_seen is some(recorded) {
-      if total is :known(sum, some(slip)) and recorded != sum and recorded - sum != slip {
-        problems.push(:wrong_total(record.name, recorded, sum))
-      }
-
-      total = total.stated_as(recorded)
-    }
-
-    if end_step > first_step and total_at.get(end_step) is some(other) {
-      total = total.in_common_with(other)
-      if total is not :known(_, some(_)) { disputed.add(end_step) }
-    }
-
-    total_at[end_step] = total
+    counted = before.plus(segment)
+    if problem_with(record, before, counted) is some(problem) { problems.push(problem) }
+    note_end(edit total_at, segment, counted.stated_as(segment.samples_seen))
   }
 
   problems
 }
 
-// What's known of the total at a step.
-type Total =
-  // After a gap or a dispute, until a record states it again.
-  | unknown
-  // The steps add up to sum. The last total that was stated was off by slip, unless that's
-  // disputed.
-  | known(sum: Count, slip: Int?)
-  // The sum doesn't fit in an Int, so there's no figure to tell a later record.
-  | too_large
+// Takes the totals before and after the record's steps were counted.
+fn problem_with(record: Record, before: Total, counted: Total) -> Problem? {
+  if counted is :too_large and before is not :too_large { return :too_many_samples(record.name) }
 
-// A stated total never replaces a sum.
-fn Total.stated_as(self, recorded: Count) -> Total {
-  match self {
-    :unknown => :known(recorded, 0)
-    :known(sum, _) => :known(sum, recorded - sum)
-    :too_large => :too_large
+  recorded = try record.segment.samples_seen
+  :known(sum, last_slip) = counted else return none
+  is_right = recorded == sum
+  carries_on_a_mistake = recorded - sum == last_slip
+  if is_right or carries_on_a_mistake { none } else { :wrong_total(record.name, recorded, sum) }
+}
+
+// A segment with steps is a rival to any other that ends where it does. One with no steps goes on
+// from the total that's there, and so replaces it.
+fn note_end(edit total_at: Map<Count, Total>, segment: Segment, total: Total) {
+  step = segment.end_step()
+  total_at[step] = if segment.steps > 0 and total_at.get(step) is some(rival) {
+    total.in_common_with(rival, step)
+  } else {
+    total
   }
 }
 
-// Returns what's known whichever of the two the run went on from.
-fn Total.in_common_with(self, other: Total) -> Total {
-  if self == other { return self }
-  if self is :known(sum, _) and other is :known(other_sum, _) and sum == other_sum {
-    return :known(sum, none)
-  }
+// What's known of the total at a step.
+type Total =
+  // The steps add up to sum. The last total that was stated was too high by slip, which is 0 if it
+  // was right and negative if it was too low.
+  | known(sum: Count, slip: Int)
+  // After a gap, until a record states a total.
+  | unknown
+  // Several records end at that step and aren't known to agree, and nothing says which the run went
+  // on from. This too lasts until a record states a total. There's still a sum if they share one.
+  | disputed(step: Count, sum: Count?)
+  // The sum doesn't fit in an Int, so there's no figure to tell a later record.
+  | too_large
 
-  :unknown
+fn Total.sum(self) -> Count? {
+  match self {
+    :known(sum, _) => sum
+    :disputed(_, sum) => sum
+    :unknown | :too_large => none
+  }
+}
+
+fn Total.is_disputed_at(self, step: Count) -> Bool { self is :disputed(at, _) and at == step }
+
+// Adds the segment's samples to the sum, if there is one.
+fn Total.plus(self, segment: Segment) -> Total {
+  before = @sum() else return self
+  sum = segment.total_after(before) else return :too_large
+  match self {
+    :known(_, slip) => :known(sum, slip)
+    :disputed(step, _) => :disputed(step, sum)
+    :unknown | :too_large => never
+  }
+}
+
+// A stated total starts a sum if there's none, but never replaces one.
+fn Total.stated_as(self, samples_seen: Count?) -> Total {
+  recorded = samples_seen else return self
+  if self is :too_large { return self }
+
+  sum = @sum() else recorded
+  :known(sum, slip: recorded - sum)
+}
+
+// Returns what's known at a step, whichever of the two the run went on from.
+fn Total.in_common_with(self, rival: Total, step: Count) -> Total {
+  if self is :known(_, _) | :too_large and self == rival { return self }
+
+  :disputed(step, sum: if @sum() == rival.sum() { @sum() } else { none })
 }
 
 // A problem with a total names a record whose total really is wrong or too large, and the figure
