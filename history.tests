@@ -24,7 +24,7 @@ test "a run with no records has seen nothing" { expect History([]).samples_seen(
 
 test "records are ordered by their steps, and not by their names" {
   history = History([record("a", 10, 5), record("b", 10, 0), record("c", 0, 10)])
-  expect history.records.map(each => each.name) == ["c", "b", "a"]
+  expect history.records.map(kept => kept.name) == ["c", "b", "a"]
   expect history.totals == [10, 10, 15]
 }
 
@@ -279,10 +279,10 @@ fn model_problems(ordered: [Record], resume_step: Count? = none) -> List<Problem
   }
 
   step = resume_step else return in_steps + in_totals
-  furthest_end = ordered.map(each => model_end(each)).max() else 0
+  furthest_end = ordered.map(one => model_end(one)).max() else 0
   if furthest_end < step { in_steps.push(:gap(furthest_end, step)) }
-  too_late = ordered.filter(each => model_end(each) > step)
-  in_steps + in_totals + too_late.map(each => Problem.ends_after_step(each.name, step))
+  too_late = ordered.filter(one => model_end(one) > step)
+  in_steps + in_totals + too_late.map(late => Problem.ends_after_step(late.name, step))
 }
 
 fn model_end(of: Record) -> Int { of.segment.first_step + of.segment.steps }
@@ -290,15 +290,15 @@ fn model_end(of: Record) -> Int { of.segment.first_step + of.segment.steps }
 // Returns the total at a step, from the records that end there and the total after each. It's none
 // if no record does, or if several that have steps aren't known to agree.
 fn model_total(earlier: [Record], afters: [Int?], step: Int) -> Int? {
-  var arrivals = List<Int?>(), latest: Int? = if step == 0 { 0 } else { none }
+  var arrivals = List<Int?>(), last_total: Int? = if step == 0 { 0 } else { none }
   for at, other in earlier {
     if model_end(other) != step { continue }
     if other.segment.steps > 0 { arrivals.push(afters[at]) }
-    latest = afters[at]
+    last_total = afters[at]
   }
 
   agree = arrivals.all(total => total is not none and total == arrivals[0])
-  if arrivals.size <= 1 or agree { latest } else { none }
+  if arrivals.size <= 1 or agree { last_total } else { none }
 }
 
 // Each record starts near the end of the one before it, so that many follow on and some don't.
@@ -319,11 +319,11 @@ test "the problems are exactly those of a plain model, in its order" (sketches: 
     records.push(if sketch.stated is some(total) { stating(plain, total) } else { plain })
   }
 
-  ordered = records.sorted_by(each => (each.segment.first_step, model_end(each)))
+  ordered = records.sorted_by(one => (one.segment.first_step, model_end(one)))
   expect problems_in(records) == model_problems(ordered)
 
   // The steps that matter are those at and beside each record's end.
-  for edge in ordered.map(each => model_end(each)) + [0] {
+  for edge in ordered.map(one => model_end(one)) + [0] {
     for step in max(edge - 1, 0)..=edge + 1 {
       expect problems_in(records, step) == model_problems(ordered, step)
     }
@@ -364,7 +364,7 @@ test "one wrong total is listed alone, however often the run went back" (attempt
   for (miscounted, due) in saved {
     if miscounted.segment.steps == 0 { continue }
 
-    var records = saved.map(each => each.0)
+    var records = saved.map(pair => pair.0)
     records.push(stating(Record { ..miscounted, name: "wrong" }, due + 1))
     in_totals = problems_in(records).filter(found => found is not :overlap(_, _))
     expect in_totals == [:wrong_total("wrong", due + 1, due)]

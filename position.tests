@@ -1,7 +1,7 @@
 import ./history { History }
 import ./segment { Positive, Record, Segment }
 
-const plan = Schedule { warmup_samples: 100, total_samples: 500, decay: :linear }
+const linear = Schedule { warmup_samples: 100, total_samples: 500, decay: :linear }
 
 fn position_after(seen: Count, schedule: Schedule, dataset_size: Positive) -> Position {
   segment = Segment { first_step: 0, steps: seen, micro_batch: 1, accumulation: 1, workers: 1 }
@@ -9,13 +9,14 @@ fn position_after(seen: Count, schedule: Schedule, dataset_size: Positive) -> Po
 }
 
 test "the offset starts again with each epoch" {
-  places = [0, 99, 100, 250].map(seen => position_after(seen, plan, 100))
-  expect places.map(place => (place.epoch, place.offset)) == [(0, 0), (0, 99), (1, 0), (2, 50)]
+  positions = [0, 99, 100, 250].map(seen => position_after(seen, linear, 100))
+  expect positions.map(position => (position.epoch, position.offset))
+    == [(0, 0), (0, 99), (1, 0), (2, 50)]
 }
 
 fn phase_and_multiplier(seen: Count, schedule: Schedule) -> (Phase, F64) {
-  place = position_after(seen, schedule, 80)
-  (place.phase, place.multiplier)
+  position = position_after(seen, schedule, 80)
+  (position.phase, position.multiplier)
 }
 
 test "a run's phase changes on the very sample that the schedule says" {
@@ -27,13 +28,13 @@ test "a run's phase changes on the very sample that the schedule says" {
 }
 
 test "a run is never in a phase that has no samples" {
-  expect phase_and_multiplier(0, Schedule { ..plan, warmup_samples: 0 }) == (:decay, 1.0)
-  expect phase_and_multiplier(100, Schedule { ..plan, total_samples: 100 }) == (:finished, 0.0)
+  expect phase_and_multiplier(0, Schedule { ..linear, warmup_samples: 0 }) == (:decay, 1.0)
+  expect phase_and_multiplier(100, Schedule { ..linear, total_samples: 100 }) == (:finished, 0.0)
 }
 
 test "a dataset of one sample always resumes at its start" {
-  place = position_after(Int.max_value(), plan, 1)
-  expect place.epoch == Int.max_value() and place.offset == 0
+  position = position_after(Int.max_value(), linear, 1)
+  expect position.epoch == Int.max_value() and position.offset == 0
 }
 
 test "a resized run stands where an unbroken run with the same total does" {
@@ -44,6 +45,6 @@ test "a resized run stands where an unbroken run with the same total does" {
   resized = History([Record { name: "a", segment: before }, Record { name: "b", segment: after }])
 
   expected = Position { samples_seen: 200, phase: :decay, multiplier: 0.75, epoch: 2, offset: 40 }
-  expect unbroken.position(plan, 80) == expected
-  expect resized.position(plan, 80) == expected
+  expect unbroken.position(linear, 80) == expected
+  expect resized.position(linear, 80) == expected
 }

@@ -43,12 +43,17 @@ pub fn FakeRun.use_dataset(edit self, dataset_size: Positive, last_batch: LastBa
 // taken is skipped, so that no scripted record is lost.
 pub fn FakeRun.train(edit self, steps: Count) {
   trained = @advance(steps)
+  @record_number += 1
   while @has("{@record_number}{record_suffix}") { @record_number += 1 }
   @save("{@record_number}{record_suffix}", trained)
 }
 
-// Trains a segment whose record is lost. That leaves a gap, once a later one is saved.
-pub fn FakeRun.train_unrecorded(edit self, steps: Count) { _ = @advance(steps) }
+// Trains a segment whose record is lost, along with its number. That leaves a gap, once a later one
+// is saved.
+pub fn FakeRun.train_unrecorded(edit self, steps: Count) {
+  _ = @advance(steps)
+  @record_number += 1
+}
 
 // Saves any record, such as one that overlaps another or has a wrong total.
 pub fn FakeRun.save(self, name: Str, recorded: Segment) { @write(name, json.encode(recorded)) }
@@ -80,9 +85,9 @@ fn key_of(path: Str) -> Text {
   "/{names.join("/")}".trim_prefix("/here/")
 }
 
-// This counts by itself, and not with the package's code, so that a test can compare the two.
+// Adds a segment's steps and samples to the run's, and returns that segment. This counts by itself,
+// and not with the package's code, so that a test can compare the two.
 fn FakeRun.advance(edit self, steps: Count) -> Segment {
-  @record_number += 1
   @steps_done += steps
   @samples_seen += steps * @micro_batch * @accumulation * @workers
 

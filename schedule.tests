@@ -36,7 +36,7 @@ fn series_cos(angle: F64) -> F64 {
 test "each decay follows its formula at every sample" {
   decay = each(Decay.all)
   floor = each(0.0, 0.1, 1.0)
-  plan = Schedule { warmup_samples: 70, total_samples: 1070, decay, final_multiplier: floor }
+  schedule = Schedule { warmup_samples: 70, total_samples: 1070, decay, final_multiplier: floor }
   for done in 0..=1000 {
     progress = F64(done) / 1000.0
     left = match decay {
@@ -44,7 +44,7 @@ test "each decay follows its formula at every sample" {
       :cosine => (1.0 + series_cos(pi * progress)) / 2.0
     }
 
-    expect is_near(plan.multiplier_at(70 + done), floor + (1.0 - floor) * left)
+    expect is_near(schedule.multiplier_at(70 + done), floor + (1.0 - floor) * left)
   }
 }
 
@@ -76,17 +76,17 @@ test "the longest decay stays in range where its counts round to the same float"
 
 test "rounding doesn't take the end of a decay below its final multiplier" {
   total_samples = 1_210_739_580_982_312_321
-  plan = Schedule { warmup_samples: 0, total_samples, decay: :linear, final_multiplier: 1e-9 }
-  expect plan.multiplier_at(total_samples - 1) >= 1e-9
+  schedule = Schedule { warmup_samples: 0, total_samples, decay: :linear, final_multiplier: 1e-9 }
+  expect schedule.multiplier_at(total_samples - 1) >= 1e-9
 }
 
 test "the multiplier rises during the warmup, and never after it" (
-  plan: Schedule,
+  schedule: Schedule,
   a: Count,
   b: Count,
 ) {
-  earlier = plan.multiplier_at(min(a, b))
-  later = plan.multiplier_at(max(a, b))
-  if max(a, b) < plan.warmup_samples { expect earlier <= later }
-  if min(a, b) >= plan.warmup_samples { expect later <= earlier }
+  earlier = schedule.multiplier_at(min(a, b))
+  later = schedule.multiplier_at(max(a, b))
+  if max(a, b) < schedule.warmup_samples { expect earlier <= later }
+  if min(a, b) >= schedule.warmup_samples { expect later <= earlier }
 }

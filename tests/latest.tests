@@ -55,7 +55,7 @@ test "a repeat isn't named in a wrong total" {
   expect problems() == [:wrong_total(second.name, 6000, 6400)]
 }
 
-test "a copy under any other name is still an overlap" {
+test "a copy under any other name is an overlap" {
   stem = each("best", "Latest", "my-latest", ".latest", "latest.1", "latest.checkpoint.json")
   name = "{stem}.checkpoint.json"
   save([first, second, as_latest(second.segment), Record { ..second, name }])
@@ -63,13 +63,13 @@ test "a copy under any other name is still an overlap" {
     == [if name < second.name { :overlap(name, second.name) } else { :overlap(second.name, name) }]
 }
 
-test "a latest file that isn't a valid record is still malformed" {
+test "a latest file that isn't a valid record is malformed" {
   save([first, second])
   put(latest, `{"first_step": 100,`)
   expect problems() is [:malformed("latest.checkpoint.json", _)]
 }
 
-test "a latest file that can't be read is still an error" {
+test "a latest file that can't be read is an error" {
   save([first, second, as_latest(second.segment)])
   Fs.denied.push("runs/a/{latest}")
   expect read_run() fails io.Error { path: "latest.checkpoint.json", reason: :denied, .. }
@@ -93,7 +93,7 @@ test "nothing is left out of a list that's handed over" {
   }
 }
 
-test "a latest file that differs from its record in any field is still an overlap" {
+test "a latest file that differs from its record in any field is an overlap" {
   stated = Segment { ..second.segment, dataset_size: 1000 }
   other = each(
     Segment { ..stated, first_step: 101 },

@@ -239,13 +239,13 @@ test "a syntax error is reported where it is in the file, whatever comes before 
   start = (if has_byte_order_mark { "\u{feff}\{" } else { "\{" })
     + before.map(field => field.text).join("")
   put("a.checkpoint.json", "{start}?{after.text}}")
-  place = match start.bytes.find_last('\n') {
+  location = match start.bytes.find_last('\n') {
     none => "byte {start.size}"
     some(line_end) => "line {start.count("\n") + 1}, column {start.size - line_end}"
   }
 
   expect problems()
-    == [:malformed("a.checkpoint.json", "must be JSON, but has a syntax error at {place}")]
+    == [:malformed("a.checkpoint.json", "must be JSON, but has a syntax error at {location}")]
 }
 
 test "a comment can't join two numbers, or hide that a record was cut short" {

@@ -30,10 +30,10 @@ fn refusal(records: [Record], step: Count) -> List<Problem> {
 }
 
 test "records that end at the step give the same position as with no step" {
-  plan = Schedule { warmup_samples: 8000, total_samples: 100_000, decay: :linear }
-  place = resume([a, b], each(some(150), none)).position(plan, 5000)
-  expect place.samples_seen == 6400 and place.multiplier == 0.8
-  expect place.epoch == 1 and place.offset == 1400
+  schedule = Schedule { warmup_samples: 8000, total_samples: 100_000, decay: :linear }
+  position = resume([a, b], each(some(150), none)).position(schedule, 5000)
+  expect position.samples_seen == 6400 and position.multiplier == 0.8
+  expect position.epoch == 1 and position.offset == 1400
 }
 
 test "a lost newest record is a gap up to the step" { expect refusal([a], 150) == [:gap(100, 150)] }

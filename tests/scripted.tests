@@ -17,9 +17,9 @@ fn saved_segments() -> List<Segment> {
 
 test "a new run starts at the beginning" {
   _ = FakeRun(run_folder)
-  plan = Schedule { warmup_samples: 10, total_samples: 100, decay: :cosine }
-  place = read_run().position(plan, 7)
-  expect place.phase == :warmup and place.multiplier == 0.0 and place.offset == 0
+  schedule = Schedule { warmup_samples: 10, total_samples: 100, decay: :cosine }
+  position = read_run().position(schedule, 7)
+  expect position.phase == :warmup and position.multiplier == 0.0 and position.offset == 0
 }
 
 test "a resize sets the batch size, down as well as up" {
@@ -53,24 +53,24 @@ test "a run's records state its size and ending from when it's given them" {
   expect files.map(file => file.contains(`"last_batch"`)) == [false, true, true]
 
   schedule = Schedule { warmup_samples: 10, total_samples: 1000, decay: :linear }
-  place = read_run().position(schedule, 100)
-  expect place.epoch == 1 and place.offset == 50 and place.samples_seen == 140
+  position = read_run().position(schedule, 100)
+  expect position.epoch == 1 and position.offset == 50 and position.samples_seen == 140
 }
 
 test "a size and an ending stay until others are given, even through a lost record" (
   changes: List<((Positive, LastBatch)?, Bool)>,
 ) {
   var run = FakeRun(run_folder), expected = List<(Positive?, LastBatch?)>()
-  var latest: (Positive?, LastBatch?) = (none, none)
+  var last_given: (Positive?, LastBatch?) = (none, none)
   for (change, is_recorded) in changes {
     if change is some((dataset_size, last_batch)) {
       run.use_dataset(dataset_size, last_batch)
-      latest = (dataset_size, last_batch)
+      last_given = (dataset_size, last_batch)
     }
 
     if is_recorded {
       run.train(1)
-      expected.push(latest)
+      expected.push(last_given)
     } else {
       run.train_unrecorded(1)
     }
@@ -86,6 +86,14 @@ test "a lost record is a gap" {
   run.resize(micro_batch: 8, accumulation: 2, workers: 4)
   run.train(50)
   expect problems() == [:gap(100, 120)]
+}
+
+test "a lost record takes its number with it" {
+  var run = FakeRun(run_folder)
+  run.train(1)
+  run.train_unrecorded(1)
+  run.train(1)
+  expect io.list_names(run_folder) == ["1.checkpoint.json", "3.checkpoint.json"]
 }
 
 test "a run that went back to an older checkpoint overlaps itself" {
