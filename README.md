@@ -1,16 +1,40 @@
 # resumepos
 
-A Stet package that works out where a training run should resume. It reads the run's checkpoint
-records, and counts warmup and decay in samples seen rather than optimizer steps, so the batch size,
-accumulation and worker count can change between restarts. Records that contradict each other are
-listed, not guessed at.
+This Stet package works out where a training run should resume. Your trainer saves a small record
+with each checkpoint, which says how many steps it took and at what batch size. From those records,
+the package tells you how many samples the model has seen, what to multiply the peak learning rate
+by, and where to go on in the data.
 
-## Using it
+It counts warmup and decay in samples and not in optimizer steps, so you can change the batch size,
+the accumulation or the number of workers when you restart. If records contradict each other, it
+lists the problems and doesn't guess.
 
-    stet add PATH/TO/THIS/FOLDER ml/resumepos
+## A first program
 
-Then write `may use files.read` below the package's entry in your package.stet, and `may read runs`
-in your program's limits. The package can read only the folder that you hand it.
+Make a program that may read the folder `runs`, add the package, and let it read files. It can read
+only the folder that you hand it.
+
+```sh
+stet new resume tool empty
+cd resume
+echo '  may read runs' >> package.stet
+stet add PATH/TO/THIS/FOLDER ml/resumepos
+echo '  may use files.read' >> package.stet
+```
+
+Save two records. This run took 1,000 steps of 64 samples, and then 500 steps of 256.
+
+```sh
+mkdir -p runs/a
+cat > runs/a/1000.checkpoint.json << 'END'
+{"first_step": 0, "steps": 1000, "micro_batch": 8, "accumulation": 4, "workers": 2}
+END
+cat > runs/a/1500.checkpoint.json << 'END'
+{"first_step": 1000, "steps": 500, "micro_batch": 16, "accumulation": 2, "workers": 8}
+END
+```
+
+Put this in src/main.stet:
 
 ```stet
 import grants
@@ -35,13 +59,23 @@ fn main() -> u8 {
 }
 ```
 
+`stet run` then prints:
+
+```text
+multiplier 0.9744380058222483, epoch 3, skip 42000
+```
+
+The model has seen 192,000 samples, so its warmup is over and its rate has begun to fall. It has
+been through the data three times, and has seen 42,000 samples of the next pass.
+
 `resume_step` is the number of optimizer steps that your weights have had, and the records have to
 end exactly there. It's optional, but without it a lost newest record or a wrong folder can't be
-noticed. Even with it, two runs that are equally long can't be told apart.
+noticed.
 
-demo/main.stet is a whole program, with a small run in demo/run. To try it from this folder:
+This folder also has a demo, with a small run of its own. To try it from here, run
+`stet build demo/main.stet -o tmp/demo && tmp/demo`.
 
-    stet build demo/main.stet -o tmp/demo && tmp/demo
+## The calls
 
 | Call | What it gives |
 |-|-|
@@ -55,7 +89,8 @@ demo/main.stet is a whole program, with a small run in demo/run. To try it from 
 
 A `Schedule` rises in a line from 0 to 1 over `warmup_samples`. It then decays, by `:linear` or
 `:cosine`, to `final_multiplier` (0 unless you give one) at `total_samples`, and stays there.
-`total_samples` includes the warmup, so it can't be less than `warmup_samples`.
+`total_samples` includes the warmup. The phase is `:warmup` while the total is below
+`warmup_samples`, `:finished` once it has reached `total_samples`, and `:decay` in between.
 
 The epoch and offset follow the records in training order, each with its own batch, dataset size and
 ending. Records with no steps are passed over, sizes included. A new size means a new shuffle, so
@@ -63,7 +98,10 @@ when the size changes, between records or from the last record to yours, the nex
 offset 0. If the offset is already 0, nothing moves. Repeats count as samples seen, and skipped
 samples don't.
 
-A loader that trains on a short last batch isn't covered.
+The values that you pass in are checked at run time, and panic at your call if they don't fit their
+types. For example, a dataset can't be empty, `resume_step` can't be negative, and a schedule can't
+end before its warmup does. A loader can't have a batch that's too large for an Int, or drop a batch
+that's larger than its dataset, and `skip_for` takes only a worker that the loader has.
 
 ## A plan
 
@@ -92,64 +130,53 @@ fn main() {
 }
 ```
 
+With the two records above, this prints:
+
+```text
+epoch 3 has 31 steps left
+worker 0 skips 21000
+worker 1 skips 21000
+the schedule ends in 3157 steps
+```
+
 | In a plan | What it gives |
 |-|-|
-| `position` | The position at your first new step. It differs from `history.position` only if your loader drops and less than its batch is left. |
+| `position` | The position at your first new step. It's the history's, or the start of the next epoch if your loader drops and less than its batch is left. |
 | `skip_for(worker)` | How many samples of its own share that worker skips, which are those below the offset. Workers are numbered from 0 and are dealt the epoch in turn, so of three, worker 1 has samples 1, 4, 7 and so on. |
-| `steps_in_epoch` | How many steps will start in this epoch. |
+| `steps_in_epoch` | How many steps will start in this epoch, which is at least 1. |
 | `steps_to_finish_warmup`, `steps_to_finish_schedule` | The fewest steps that finish each, or 0 once it's done. |
 
 ## Records
 
-A record is a file directly in the folder whose name ends with `.checkpoint.json`. It describes the
-steps since the record before it, and `json.encode(segment)` writes one:
+A record is a JSON file directly in the folder whose name ends with `.checkpoint.json`. It describes
+a *segment*, which is the steps since the record before it, and `json.encode(segment)` writes one.
+Other files are ignored. A folder with no records is a new run, unless `resume_step` is above 0.
 
-    {"first_step": 1000, "steps": 500, "micro_batch": 16, "accumulation": 2, "workers": 8, "samples_seen": 192000}
+| Field | What it says |
+|-|-|
+| `first_step` | How many steps came before the segment, so a run starts at 0. |
+| `steps` | How many steps the segment has, which can be 0. |
+| `micro_batch`, `accumulation`, `workers` | Three whole numbers from 1. Their product is a *batch*, which is one step's samples. |
+| `samples_seen` (optional) | The trainer's own total for the run at the end of the segment. It's checked against the package's. |
+| `dataset_size` (optional) | A whole number from 1. A record without one has the size of the next record that states one, or else the size that you ask with. |
+| `last_batch` (optional) | The epoch's ending. A record without one carries, whatever the records around it do. |
 
-`first_step` is how many steps came before the segment, so a run starts at 0. `samples_seen` is
-optional. It's the trainer's own total for the run at the end of the segment, and is checked against
-the package's. Other files are ignored. So are other fields, even if they hold the `NaN` or
-`Infinity` that Python writes. A folder with no records is a new run, unless `resume_step` is
-above 0.
+An optional field can be left out or null. Other fields are ignored, even if they hold the `NaN` or
+`Infinity` that Python writes. There are three endings:
 
-A trainer can keep `latest.checkpoint.json` in the folder, as a copy of any of its records or a link
-to one. That file is left out if it repeats a record, whatever its spacing, the order of its fields
-and the trainer's own fields. If it repeats none, it's a record like any other, so its steps aren't
-lost and a contradiction is listed. Only that exact name is special, and only in a folder:
-`History(records)` leaves nothing out.
-
-**Refresh or remove the latest file when you move records away or add fields to them.** An outdated
-copy repeats no record, so it counts as one, and a link to a record that's gone can't be read.
-
-**If the latest file is a link whose path goes outside the folder, it's left out, unread, wherever
-it ends.** That includes `../a/2.checkpoint.json` in `runs/a`, and a full path by way of a linked
-folder. So steps that only such a link leads to aren't counted, and it isn't noticed if it leads
-nowhere. Stet may note on standard error that the link was denied. If the folder has a subfolder
-that you may not list, the link can't be told from one that leads in there, and is an `io.Error`.
-
-Any other latest file has to be readable and valid, and a link that goes outside is an `io.Error`
-under any other name.
-
-You can read the folder while the trainer saves, as long as it saves each record before it refreshes
-the latest file, and renames each into place. The latest file then causes no problem. A file that's
-written in place can be found half written, which is malformed.
-
-Two more fields say how the data was loaded, and each can be left out or null. A batch here is one
-step's samples: micro-batch × accumulation × workers.
-
-- `dataset_size` is a whole number from 1. A record without one has the size of the next record
-  that states one, or else the size that you ask with.
-- `last_batch` is the epoch's ending:
-  - `"carry"`, the default: the batch runs on into the next epoch.
-  - `"drop"`: whenever less than a batch is left of an epoch, before a step or after one, the rest is
-    skipped and the next epoch begins.
-  - `"pad"`: a short last batch is filled with repeats, and the next epoch begins at offset 0.
+- With `"carry"`, the batch runs on into the next epoch.
+- With `"drop"`, whenever less than a batch is left of an epoch, before a step or after one, the
+  rest is skipped and the next epoch begins.
+- With `"pad"`, a short last batch is filled with repeats, and the next epoch begins at offset 0.
 
 A record that drops or pads has to state its size, and one that drops can't have a batch that's
 larger than its dataset.
 
-**Older records need both fields added if their loader dropped or padded.** Otherwise they're taken
-to have carried, and the position is wrong. They also need `dataset_size` if it has changed since.
+**Older records need `dataset_size` and `last_batch` added if their loader dropped or padded.**
+Otherwise they're taken to have carried, and the position is wrong. They also need `dataset_size` if
+it has changed since.
+
+## Problems
 
 | `BadHistory.problems` can hold | When |
 |-|-|
@@ -160,10 +187,37 @@ to have carried, and the position is wrong. They also need `dataset_size` if it 
 | `:ends_after_step(record, resume_step)` | A record ends after `resume_step`. To go back to older weights, move these away, and refresh or remove the latest file. |
 | `:malformed(record, reason)` | A file isn't a valid record. |
 
+## The latest file
+
+A trainer can keep `latest.checkpoint.json` in the folder, as a copy of any of its records or a link
+to one. Only that exact name is special, and only in a folder, so `History(records)` leaves nothing
+out.
+
+| If the latest file | Then |
+|-|-|
+| repeats a record | It's left out, whatever its spacing, the order of its fields and the trainer's own fields. |
+| is valid and repeats no record | It's a record like any other, so its steps aren't lost and a contradiction is listed. |
+| is a link whose path goes outside the folder | It's left out, unread, wherever it ends. Under any other name, such a link is an `io.Error`. |
+| is otherwise invalid or unreadable | It's malformed or an `io.Error`, as any record would be. |
+
+**Refresh or remove the latest file when you move records away or add fields to them.** An outdated
+copy repeats no record, so it counts as one, and a link to a record that's gone can't be read.
+
+**A link goes outside even if it comes back in,** as `../a/2.checkpoint.json` does in `runs/a`, or a
+full path by way of a linked folder. Steps that only such a link leads to aren't counted, and it
+isn't noticed if it leads nowhere. Stet may note on standard error that the link was denied. If the
+folder has a subfolder that you may not list, the link can't be told from one that leads in there,
+and is an `io.Error`.
+
+You can read the folder while the trainer saves. The latest file causes no problem as long as the
+trainer saves each record before it refreshes that file, and renames each into place. It may also
+remove a latest link and link it again. A file that's written in place can be found half written,
+which is malformed.
+
 ## Testing your resume logic
 
-A test that says `with resumepos` gets an in-memory disk, where a `FakeRun` makes up a history. This
-one tests the program above:
+A test that says `with resumepos` gets an in-memory disk, where a `FakeRun` makes up a history. To
+test the first program, put this in src/main.tests and run `stet test`:
 
 ```stet
 test "a resize keeps the count, and a lost record is noticed" with resumepos {
@@ -181,102 +235,78 @@ test "a resize keeps the count, and a lost record is noticed" with resumepos {
 `run.use_dataset(100, :drop)` gives the run a dataset size and an ending, which its records state
 from then on.
 
-`run.save(name, segment)` adds any record, and `run.write(name, contents)` any file. `run.train` never
-overwrites a record that a `FakeRun` or your own code has saved, so a second `FakeRun` in the same
-folder overlaps the first. `runs/a`, `runs/a/` and `./runs/a` are the same folder. In `Fs.files`
-it's `runs/a`, so spell it that way if you use that map yourself.
+`run.save(name, segment)` adds any record, and `run.write(name, contents)` any file. `run.train`
+never overwrites a record that a `FakeRun` or your own code has saved, so a second `FakeRun` in the
+same folder overlaps the first. `runs/a`, `runs/a/` and `./runs/a` are the same folder. In
+`Fs.files` it's `runs/a`, so spell it that way if you use that map yourself.
 
-## What's proved
+## Limits
 
-Reading a folder:
-- A history has one record for each listed name that ends with `.checkpoint.json`, apart from a
-  latest file that's left out, and no others. Each holds what the JSON reader found in that whole
-  file. No file is opened but those and the latest file, and nothing is written.
-- The latest file is read before the folder is listed, and never afterwards. It's left out unread
-  only if it wasn't there yet, or was taken for a link that goes outside.
-- If `latest.checkpoint.json` repeats a record, the records that are checked and added up are just
-  the others, in the same order. No file with another name is left out, and nor is a listed latest
-  file that was read and repeats no record.
-- The package sets no limit on a record's name or size, or on how many there are. Reading fails
-  exactly when the disk refuses the listing or a listed record that isn't left out, the JSON reader
-  refuses one, or the records don't agree with each other or with `resume_step`. Unless it was the
-  disk, at least one problem is listed.
+- The package knows only what the records say, which may not be what your trainer did. The epoch and
+  offset are your loader's only if the records state any dropping, padding or change of size.
+- Without `resume_step`, the records can end before your weights do, or after them. Even with it,
+  two runs that are equally long can't be told apart.
+- A loader that trains on a short last batch isn't covered.
+- A fake folder gets slow to read once it has many thousands of records.
+- A syntax error's column is too high after a comment with non-ASCII text on the same line.
 
-These proofs take the disk and the JSON reader on trust. Which links can be followed, which are
-taken to go outside, and which files are valid records, is only tested.
+## What's proved and what's only tested
 
-The records, once they've been read:
-- The total is the sum, over all segments, of steps × micro-batch × accumulation × workers.
-- The total never goes down from one record to the next.
-- Records are accepted exactly when all of these hold. A refusal lists at least one problem.
-  - In step order, the first starts at 0 and each of the others starts where the one before it ends.
-    A record with no steps goes before another that starts at the same step.
-  - Every stated total is right, and the total fits in an Int.
-  - Their steps add up to `resume_step`, if you give it.
-- If the records follow on from step 0, a total is listed only if it really is wrong or too large,
-  and the figure that it's told to expect is the true sum.
-- If you give `resume_step` and get a history, from a folder or a list, it has exactly that many
-  steps.
-- Giving `resume_step` never changes the history, and so never a position. It never lets through
-  records that are refused without it.
-- Every step below `steps_done()` is in exactly one of a history's records.
+`stet prove` checks the proofs, and `stet test --scripts` runs the tests.
 
-The position:
-- Two histories with the same total have the same phase and multiplier, however they were split.
-  `dataset_size` and `last_batch` never change a total, a phase or a multiplier.
+### Totals
+It's proved that:
+- The total is the sum, over all segments, of steps × micro-batch × accumulation × workers, and
+  never goes down from one record to the next.
+- Records are accepted exactly when they follow on from step 0 with no gap or overlap, every stated
+  total is right, the total fits in an Int, and they end at `resume_step` if you give it. So each
+  step counts once. A refusal lists at least one problem.
+- Giving `resume_step` never changes a history, and never lets refused records through.
+- If the records follow on from step 0, only a total that's wrong or too large is listed, and the
+  figure that it's told to expect is the true sum.
+
+Beyond that, which problems are listed, and in what order, is only tested. The tests compare them
+with a plain model, and try runs that go back to older checkpoints.
+
+### Positions and plans
+It's proved that:
+- The phase and the multiplier depend only on the schedule and the total, however the run was split
+  or its data was loaded. The phase changes where the schedule says.
+- The multiplier is between 0 and 1. It's never below `final_multiplier` after the warmup, and
+  equals it from `total_samples` on. A cosine is clamped to keep it in range.
 - The epoch and offset are where you'd be after taking the records' steps one at a time, by the
-  rules in epochs.stet. The offset is smaller than the dataset.
-- If no record drops, pads or states a size other than yours, epoch × dataset size + offset is the
-  total, and two such histories with the same total have the same position.
-- The phase is `:warmup` while the total is below `warmup_samples`, `:finished` once it has reached
-  `total_samples`, and `:decay` in between.
-- The multiplier is between 0 and 1, in every phase and for both decays. It's never below
-  `final_multiplier` after the warmup, and equals it from `total_samples` on. A cosine is clamped to
-  keep it in range. That the multiplier follows the line or the cosine is only tested.
+  rules in epochs.stet, and the offset is smaller than the dataset. If no record drops, pads or
+  states a size other than yours, epoch × dataset size + offset is the total.
+- A plan holds what its table above says, and the workers' skips add up to the offset.
+- If you stop at any step and resume from the plan with the same loader, you reach the same epoch
+  and offset as if you'd never stopped. Once you've recorded those steps, `position` gives them too.
 
-The plan:
-- Its position is the history's, or the start of the next epoch if your loader drops and less than
-  its batch is left. The offset is smaller than the dataset.
-- If you stop at any step and take the rest from the plan with the same loader, you reach the same
-  epoch and offset as if you'd never stopped. Once you've recorded those steps, `position` gives
-  that epoch and offset too.
-- Each worker skips exactly its own samples below the offset, and the skips add up to the offset.
-- `steps_in_epoch` counts exactly the steps that start in this epoch, and is at least 1. The other
-  two counts are the fewest steps that finish the warmup and the schedule.
+It's only tested that the multiplier follows the line or the cosine, that the clamp changes no
+cosine, and that the rules in epochs.stet match a loader that takes one sample at a time. Only tests
+show which loaders are refused, and that the time taken doesn't grow with the steps or epochs.
 
-All of this is about what the records say, which may not be what your trainer did. The epoch and
-offset are your loader's only if the records state any dropping, padding or change of size. And
-without `resume_step`, the records can end before your weights do, or after them.
+### Reading a folder
+These proofs take the disk and the JSON reader on trust. It's proved that:
+- Nothing is written, and no file is opened but the listed records and the latest file.
+- Each listed record that isn't left out counts once, with what the JSON reader found in its whole
+  file. The package sets no limit on their names, their sizes or their number.
+- The latest file is read before the folder is listed, and is the only record that's ever left out.
+  That happens if it repeats a record, and otherwise only if it wasn't there yet or was taken for a
+  link that goes outside.
+- Reading fails exactly when the disk refuses the listing or a record that isn't left out, the JSON
+  reader refuses a record, or the records aren't accepted. Unless it was the disk, a problem is
+  listed.
 
-`read_history`, `History(records)`, `position`, `plan`, `skip_for` and `multiplier_at` never panic,
-as long as memory lasts, the disk's own code doesn't panic, and you pass values that are allowed
-below.
+It's only tested which files are valid records, where a syntax error is said to be, and which links
+are followed or taken to go outside. Only tests show that a whole folder gives the same answer once
+a copy is added as the latest file, and that a trainer can save between any two of a read's looks at
+the disk, where a listing counts as one look. They also try a failing disk, and a real one with
+links, 20,000 records or a record of 20 MB.
 
-## What's checked at run time
+### The package as a whole
+It's proved that `read_history`, `History(records)`, `position`, `plan`, `skip_for` and
+`multiplier_at` never panic, as long as memory lasts, the disk's own code doesn't panic, and you
+pass values that are allowed.
 
-The values that your code passes in have to fit their types, and panic at your call if they don't.
-For example, a dataset can't be empty, `resume_step` can't be negative, and a schedule can't end
-before its warmup does. A loader can't have a batch that's too large for an Int, or drop a batch
-that's larger than its dataset, and `skip_for` takes only a worker that the loader has.
-
-## What's only tested
-
-- Which files count as valid records, such as that a missing batch size is never guessed at, and
-  where a syntax error is said to be.
-- That a whole folder gives the same history, or the same list of problems, before and after a copy
-  of a valid record is added as `latest.checkpoint.json`.
-- That a trainer that saves between any two of a read's looks at the disk causes no problem. A
-  listing counts as one look.
-- Which loaders are refused.
-- That the rules in epochs.stet match a loader that takes one sample at a time.
-- That the time taken doesn't grow with the number of steps or epochs.
-- Which problems a refused history lists, and their order. Gaps, overlaps, wrong totals and records
-  that end after `resume_step` are compared with a plain model. In runs that go back to older
-  checkpoints, a right total is never blamed. Each new mistake in a total is listed, and one that's
-  only carried on isn't.
-- The shapes of the curves, at small and large sizes, and that the clamp changes no cosine.
-- A failing disk, and a real one with 20,000 records, a record of 20 MB, a link to a record or a
-  link out of the folder.
-- The fake folder.
-- That `may use files.read` is the only grant that the package needs, and that this page's examples
-  and the demo work. test/readme.sh adds the package to a new program to try them.
+The fake folder is only tested. So are this page's examples, the demo, and that `may use files.read`
+is the only grant that the package needs. test/readme.sh tries those in a new program.
