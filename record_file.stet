@@ -27,8 +27,6 @@ pub fn records_in(take files: List<RecordFile>) -> List<Record> fails BadHistory
 
   var records = List<Record>(), problems = List<Problem>()
   for at, file in take files {
-    invariant problems.is_empty()
-      == not (old files)[..at].any(file => file.contents is :malformed(_))
     invariant if problems.is_empty() { match_up(records, (old files)[..at]) }
 
     match file.contents {

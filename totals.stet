@@ -16,6 +16,8 @@ pub fn total_problems(records: [Record]) -> List<Problem> {
   total_at[0] = :known(sum: 0, slip: 0)
   for at, record in records {
     invariant if follow_on(records) { problems.is_empty() == add_up(records[..at]) }
+
+    // Blame is fair because the sum that a record goes on from is true, whatever was stated.
     invariant if follow_on(records) {
       every problem in problems { blames_fairly(problem, records) }
     }
